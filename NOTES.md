@@ -1,0 +1,17 @@
+# Notes
+
+## Open questions
+- **Does each sensor have its own temperature?** The spec says that the fan takes the highest duty
+  any sensor asks for, but states its checks for one temperature. The image keeps a table for each
+  sensor, and each table is checked. So the rules hold whether the sensors read alike or not.
+- **May a curve fall where a higher one hides the dip?** It's refused. If the other sensor were
+  cold, the fan would slow down as this one got hotter.
+- **What is a step?** A duty is taken to be a byte, from 0 (off) to 255 (full), and a step is 1 of
+  those. It isn't a percentage, so a curve that ends at 100 never runs the fan above 39%.
+
+## Rules that must always hold
+1. The fan never slows down because a sensor got hotter, at any temperature from 0 to 255.
+2. The fan's duty is within one step of the exact value of the highest curve.
+3. A duty never goes past 255, where a byte would wrap around and stop the fan.
+4. Decoding a written image gives back exactly the segments that were compiled.
+5. No image is written unless it has passed the checks, and a failed build never leaves part of one.
