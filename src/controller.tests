@@ -1,9 +1,4 @@
-fn table_of(segments: [(u8, u8, u16)]) -> Table {
-  Table {
-    name: "cpu",
-    segments: segments.map(((start, base, slope)) => Segment { start, base, slope }),
-  }
-}
+import ./helpers { table_of }
 
 test "a slope is in 256ths of a step, and a half rounds up" {
   one_and_a_half = Segment { start: 10, base: 20, slope: 0x0180 }

@@ -1,0 +1,58 @@
+// A sensor's fan curve, as its builder meant it: straight lines between points, with no rounding.
+import ./controller { Name }
+
+pub data Point { temperature: u8, duty: u8 }
+
+pub data Curve { name: Name, points: List<Point> } where points.size > 0, is_in_order(points)
+
+// A duty that may lie between two steps.
+pub data ExactDuty { numerator: Int, denominator: Int } where denominator > 0
+
+// Whether the temperatures rise, and the duties never fall.
+pub fn is_in_order(points: [Point]) -> Bool {
+  every later in 0..points.size {
+    every earlier in 0..later {
+      points[earlier].temperature < points[later].temperature
+        and points[earlier].duty <= points[later].duty
+    }
+  }
+}
+
+spec fn is_whole(exact: ExactDuty, duty: Int) -> Bool {
+  exact.numerator == duty * exact.denominator
+}
+
+// Whether this is the mean of the two duties, weighted by how near the temperature is to each.
+spec fn is_on_line(exact: ExactDuty, from: Point, to: Point, temperature: Int) -> Bool {
+  exact.denominator == to.temperature - from.temperature
+    and exact.numerator
+      == from.duty * (to.temperature - temperature) + to.duty * (temperature - from.temperature)
+}
+
+pub fn Curve.duty_at(self, temperature: u8) -> ExactDuty {
+  // It's level below its first point, and from its last one on.
+  claim if temperature < @points[0].temperature { is_whole(result, @points[0].duty) }
+  claim if temperature >= @points[@points.size - 1].temperature {
+    is_whole(result, @points[@points.size - 1].duty)
+  }
+
+  claim every next in 1..@points.size {
+    if @points[next - 1].temperature <= temperature < @points[next].temperature {
+      is_on_line(result, @points[next - 1], @points[next], temperature)
+    }
+  }
+
+  next = @points.find_where(point => point.temperature > temperature) else @points.size
+  if next == 0 {
+    return ExactDuty { numerator: @points[0].duty, denominator: 1 }
+  }
+
+  from = @points[next - 1]
+  to = @points.get(next) else return ExactDuty { numerator: from.duty, denominator: 1 }
+  run = Int(to.temperature - from.temperature)
+  rise = Int(to.duty - from.duty)
+  ExactDuty {
+    numerator: from.duty * run + rise * (temperature - from.temperature),
+    denominator: run,
+  }
+}
