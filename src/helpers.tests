@@ -12,3 +12,24 @@ pub fn table_of(segments: [(u8, u8, u16)]) -> Table {
 pub fn curve_of(points: [(u8, u8)]) -> Curve {
   Curve { name: "cpu", points: points.map(((temperature, duty)) => Point { temperature, duty }) }
 }
+
+// Any pairs of bytes make a valid curve, once the temperatures and the duties are each sorted.
+pub fn curve_from_any(first: (u8, u8), more: [(u8, u8)]) -> Curve {
+  pairs = [first] + more
+  var temperatures = pairs.map(pair => pair.0).sorted()
+  temperatures.dedup()
+  duties = pairs.map(pair => pair.1).sorted()
+  curve_of(List.filled_by(temperatures.size, index => (temperatures[index], duties[index])))
+}
+
+// A curve's value in floating point, worked out with none of the program's code.
+pub fn model_duty(curve: Curve, temperature: u8) -> F64 {
+  var duty = F64(curve.points[0].duty)
+  for index in 1..curve.points.size {
+    (from, to) = (curve.points[index - 1], curve.points[index])
+    progress = (F64(temperature) - F64(from.temperature)) / F64(to.temperature - from.temperature)
+    duty += F64(to.duty - from.duty) * progress.clamp(0.0, 1.0)
+  }
+
+  duty
+}

@@ -1,0 +1,98 @@
+// Turns a curve into the segments that the controller can follow.
+import ./controller { Segment, Table }
+import ./curves { Curve, Point }
+import ./guarantees { is_sound, is_within_one_step }
+
+// Each point starts a segment, so a slope's rounding error never carries past the next point.
+pub fn compile(curve: Curve) -> Table {
+  claim is_sound(result, curve) by {
+    prove every temperature: u8 { is_sound_at(result, curve, temperature) } by {
+      compiled_table_is_sound_at(result, curve, temperature)
+    }
+  }
+
+  // Points are met exactly, so a fan that's meant to be off or at full speed really is.
+  claim every point in curve.points { result.duty_at(point.temperature) == point.duty }
+
+  points = curve.points
+  var segments = List.filled_by(points.size, index => segment_from(points, index))
+  if points[0].temperature > 0 {
+    segments.insert(0, Segment { start: 0, base: points[0].duty, slope: 0 })
+  }
+
+  Table { name: curve.name, segments }
+}
+
+fn segment_from(points: [Point], index: Size) -> Segment {
+  point = points[index]
+  slope = if points.get(index + 1) is some(next) { slope_between(point, next) } else { 0 }
+  Segment { start: point.temperature, base: point.duty, slope }
+}
+
+// The nearest Q8.8 slope. It's off by at most 1/512 of a step for each degree, which adds up to
+// less than half a step over any segment. The controller's rounding adds at most another half.
+fn slope_between(from: Point, to: Point) -> u16 {
+  require from.temperature < to.temperature, from.duty <= to.duty
+
+  run = Int(to.temperature - from.temperature)
+  rise = Int(to.duty - from.duty)
+  u16((256 * rise + run / 2) / run)
+}
+
+spec fn is_sound_at(table: Table, curve: Curve, temperature: u8) -> Bool {
+  duty = table.duty_at(temperature)
+  0 <= duty <= 255
+    and is_within_one_step(duty, curve.duty_at(temperature))
+    and (temperature == 255 or duty <= table.duty_at(temperature + 1))
+}
+
+proof fn line_is_followed(from: Point, to: Point, degrees: Int, slope: Int, climb: Int) {
+  require from.temperature < to.temperature, from.duty <= to.duty
+  require 0 <= degrees < to.temperature - from.temperature
+  require slope == slope_between(from, to), climb == (slope * degrees + 128) / 256
+
+  spec run = Int(to.temperature) - from.temperature
+  spec rise = Int(to.duty) - from.duty
+  claim (climb - 1) * run < rise * degrees < (climb + 1) * run
+  claim 0 <= climb <= rise
+
+  prove -run <= 2 * (slope * run - 256 * rise) <= run
+  prove -run * degrees <= 2 * (slope * run - 256 * rise) * degrees <= run * degrees
+  prove run * degrees < run * 256
+  prove -128 * run <= (256 * climb - slope * degrees) * run <= 128 * run
+}
+
+proof fn compiled_table_is_sound_at(table: Table, curve: Curve, temperature: u8) {
+  spec points = curve.points
+  spec lead = if points[0].temperature > 0 { 1 } else { 0 }
+
+  require table.segments.size == points.size + lead
+  require if lead == 1 {
+    table.segments[0] == Segment { start: 0, base: points[0].duty, slope: 0 }
+  }
+
+  require every index in 0..points.size {
+    table.segments[index + lead] == segment_from(points, index)
+  }
+
+  claim is_sound_at(table, curve, temperature)
+
+  spec next = points.find_where(point => point.temperature > temperature) else points.size
+  spec segment = table.segments[next - 1 + lead]
+  if next < points.size {
+    prove table.segments[next + lead] == segment_from(points, next)
+  }
+
+  if next > 0 { prove segment == segment_from(points, next - 1) }
+  prove segment.start <= temperature <= table.end_of(next - 1 + lead)
+  prove table.duty_at(temperature) == segment.duty_at(temperature)
+  if 0 < next < points.size {
+    line_is_followed(
+      points[next - 1],
+      points[next],
+      temperature - segment.start,
+      segment.slope,
+      segment.duty_at(temperature) - segment.base,
+    )
+  }
+}
