@@ -1,5 +1,5 @@
-// What a sensor's table has to do, for the claims of the compiler and the checker.
-import ./controller { Table }
+// What a sensor's table has to do, and what follows for the fan when every table does it.
+import ./controller { Table, fan_duty }
 import ./curves { Curve, ExactDuty }
 
 pub spec fn never_falls(table: Table) -> Bool {
@@ -32,4 +32,43 @@ pub spec fn follows(table: Table, curve: Curve) -> Bool {
 
 pub spec fn is_sound(table: Table, curve: Curve) -> Bool {
   never_falls(table) and fits_in_a_byte(table) and follows(table, curve)
+}
+
+pub spec fn are_sound(tables: [Table], curves: [Curve]) -> Bool {
+  tables.size == curves.size
+    and every sensor in 0..tables.size { is_sound(tables[sensor], curves[sensor]) }
+}
+
+// The sensors needn't read the same temperature, here or in the next lemma.
+pub proof fn heat_never_slows_the_fan(tables: [Table], cooler: [u8], hotter: [u8]) {
+  require tables.size > 0, cooler.size == tables.size, hotter.size == tables.size
+  require every table in tables { never_falls(table) }
+  require every sensor in 0..tables.size { cooler[sensor] <= hotter[sensor] }
+
+  claim fan_duty(tables, cooler) <= fan_duty(tables, hotter)
+
+  prove every sensor, table in tables {
+    table.duty_at(cooler[sensor]) <= table.duty_at(hotter[sensor])
+  } by {
+    never_falls_between(table, cooler[sensor], hotter[sensor])
+  }
+}
+
+pub proof fn fan_follows_the_highest_curve(tables: [Table], curves: [Curve], readings: [u8]) {
+  require tables.size > 0, readings.size == tables.size, are_sound(tables, curves)
+
+  spec duty = fan_duty(tables, readings)
+  claim 0 <= duty <= 255
+
+  // No curve is more than a step above the fan, and the highest is no more than a step below it.
+  claim every sensor, curve in curves { is_at_most(curve.duty_at(readings[sensor]), duty + 1) }
+  claim any sensor, curve in curves { is_at_least(curve.duty_at(readings[sensor]), duty - 1) }
+}
+
+proof fn never_falls_between(table: Table, cooler: u8, hotter: u8) {
+  require never_falls(table), cooler <= hotter
+
+  claim table.duty_at(cooler) <= table.duty_at(hotter)
+
+  if cooler < hotter { never_falls_between(table, cooler, hotter - 1) }
 }
