@@ -9,7 +9,7 @@ pub data Segment { start: u8, base: u8, slope: u16 }
 pub data Table { name: Name, segments: List<Segment> } where covers_every_temperature(segments)
 
 pub fn covers_every_temperature(segments: [Segment]) -> Bool {
-  segments.size > 0 and segments[0].start == 0 and every later in 0..segments.size {
+  1 <= segments.size <= 256 and segments[0].start == 0 and every later in 0..segments.size {
     every earlier in 0..later { segments[earlier].start < segments[later].start }
   }
 }

@@ -22,18 +22,34 @@ pub table Damage | message: Str {
 pub fn encode(tables: [Table]) -> List<u8> {
   require 1 <= tables.size <= max_sensors
 
+  claim never panics
+  claim is_image_of(result, tables)
+
   var bytes = copy magic.bytes
   bytes.push(u8(tables.size))
-  for table in tables { put_table(edit bytes, table) }
+  for done, table in tables {
+    invariant bytes == magic.bytes + [u8(tables.size)] + tables[..done].flat_map(table_bytes)
+
+    put_table(edit bytes, table)
+  }
+
   bytes.put_le32(crc.crc32(0, bytes))
   bytes
 }
 
 fn put_table(edit bytes: List<u8>, table: Table) {
+  claim bytes == old bytes + table_bytes(table)
+
   bytes.push(u8(table.name.size))
   bytes.extend(table.name)
   bytes.put_le16(u16(table.segments.size))
-  for segment in table.segments {
+  for done, segment in table.segments {
+    invariant bytes
+      == old bytes
+        + name_bytes(table.name)
+        + two_bytes(table.segments.size)
+        + table.segments[..done].flat_map(segment_bytes)
+
     bytes.extend([segment.start, segment.base])
     bytes.put_le16(segment.slope)
   }
@@ -42,6 +58,9 @@ fn put_table(edit bytes: List<u8>, table: Table) {
 pub fn decode(bytes: [u8]) -> List<Table> fails Damage {
   claim never panics
   claim if succeeds { 1 <= result.size <= max_sensors }
+  claim every tables: List<Table> {
+    if is_image_of(bytes, tables) { succeeds and result == tables }
+  }
 
   if not bytes.starts_with(magic) { fail Damage.not_an_image }
   if bytes.size < magic.size + checksum_size { fail Damage.bad_checksum }
@@ -52,25 +71,123 @@ pub fn decode(bytes: [u8]) -> List<Table> fails Damage {
 }
 
 fn read_tables(body: [u8]) -> List<Table> {
-  var input = cursor.new(body), tables = List<Table>()
+  claim if succeeds { 1 <= result.size <= max_sensors }
+  claim every tables: List<Table> {
+    if is_body_of(body, tables) { succeeds and result == tables }
+  }
+
+  var input = cursor.new(body), found = List<Table>()
   count = input.u8()
   if count == 0 { fail Damage.no_sensors }
-  for _ in 0..count { tables.push(read_table(edit input)) }
+  for done in 0..count {
+    invariant found.size == done
+    invariant every tables: List<Table> {
+      if is_body_of(body, tables) {
+        count == tables.size
+          and found == tables[..done]
+          and input.rest == tables[done..].flat_map(table_bytes)
+      }
+    }
+
+    found.push(read_table(edit input))
+  }
+
   if not input.is_at_end() { fail Damage.extra_bytes }
-  tables
+  found
 }
 
 fn read_table(edit input: Cursor) -> Table {
-  name_size = input.u8()
-  text = input.bytes(name_size).utf8() else fail Damage.bad_name
-  name = Name.of(text) else fail Damage.bad_name
-
-  count = input.le16()
-  var segments = List<Segment>()
-  for _ in 0..count {
-    segments.push(Segment { start: input.u8(), base: input.u8(), slope: input.le16() })
+  claim every table: Table {
+    if (old input.rest).starts_with(table_bytes(table)) {
+      succeeds and result == table and old input.rest == table_bytes(table) + input.rest
+    }
   }
 
+  name = read_name(edit input)
+  segments = read_segments(edit input)
   if not covers_every_temperature(segments) { fail Damage.bad_starts }
   Table { name, segments }
 }
+
+fn read_name(edit input: Cursor) -> Name {
+  claim every name: Name {
+    if (old input.rest).starts_with(name_bytes(name)) {
+      succeeds and result == name and old input.rest == name_bytes(name) + input.rest
+    }
+  }
+
+  size = input.u8()
+  text = input.bytes(size).utf8() else fail Damage.bad_name
+  Name.of(text) else fail Damage.bad_name
+}
+
+fn read_segments(edit input: Cursor) -> List<Segment> {
+  claim every segments: List<Segment> {
+    if segments.size <= 256 and (old input.rest).starts_with(segments_bytes(segments)) {
+      succeeds and result == segments and old input.rest == segments_bytes(segments) + input.rest
+    }
+  }
+
+  count = input.le16()
+  var found = List<Segment>()
+  for done in 0..count {
+    invariant every segments: List<Segment> {
+      if segments.size <= 256 and (old input.rest).starts_with(segments_bytes(segments)) {
+        count == segments.size
+          and found == segments[..done]
+          and old input.rest
+            == two_bytes(count) + segments[..done].flat_map(segment_bytes) + input.rest
+      }
+    }
+
+    found.push(read_segment(edit input))
+  }
+
+  found
+}
+
+fn read_segment(edit input: Cursor) -> Segment {
+  claim every segment: Segment {
+    if (old input.rest).starts_with(segment_bytes(segment)) {
+      succeeds and result == segment and old input.rest == segment_bytes(segment) + input.rest
+    }
+  }
+
+  Segment { start: input.u8(), base: input.u8(), slope: input.le16() }
+}
+
+pub proof fn decoding_undoes_encoding(tables: List<Table>) {
+  require 1 <= tables.size <= max_sensors
+
+  claim decode(encode(tables)) == tables
+}
+
+// The format, as the proofs see it.
+
+pub spec fn is_image_of(bytes: [u8], tables: [Table]) -> Bool {
+  end = bytes.size - checksum_size
+  end >= magic.size
+    and bytes.starts_with(magic)
+    and is_body_of(bytes[magic.size..end], tables)
+    and bytes.le32(end) == crc.crc32_of(0, bytes[..end])
+}
+
+spec fn is_body_of(body: [u8], tables: [Table]) -> Bool {
+  1 <= tables.size <= max_sensors and body == [u8(tables.size)] + tables.flat_map(table_bytes)
+}
+
+spec fn table_bytes(table: Table) -> List<u8> {
+  name_bytes(table.name) + segments_bytes(table.segments)
+}
+
+spec fn name_bytes(name: Name) -> List<u8> { [u8(name.size)] + name.bytes }
+
+spec fn segments_bytes(segments: [Segment]) -> List<u8> {
+  two_bytes(segments.size) + segments.flat_map(segment_bytes)
+}
+
+spec fn segment_bytes(segment: Segment) -> List<u8> {
+  [segment.start, segment.base] + two_bytes(segment.slope)
+}
+
+spec fn two_bytes(number: Int) -> List<u8> { [u8.wrap(number), u8.wrap(number / 256)] }
