@@ -1,0 +1,82 @@
+// The checks that stand between the compiler and the disk.
+import io
+import ./controller { Table }
+import ./curves { Curve }
+import ./guarantees { are_sound, fits_in_a_byte, follows, never_falls }
+import ./image
+
+// Only `approve` makes one, and `save` takes nothing else.
+pub sealed Checked
+
+pub type Rejection =
+  | falls(Place)
+  | too_high(Place)
+  | strays(Place)
+  | wrong_sensors
+  | decodes_differently
+
+pub data Place { sensor: Text, temperature: u8 }
+
+pub fn Rejection.message(self) -> Text {
+  match self {
+    :falls(at) => "the duty of {at.sensor} falls at temperature {at.temperature}"
+    :too_high(at) => "the duty of {at.sensor} goes past 255 at temperature {at.temperature}"
+    :strays(at) =>
+      "the duty of {at.sensor} is over a step from its curve at temperature {at.temperature}"
+    :wrong_sensors => "there isn't one table for each curve"
+    :decodes_differently => "the image doesn't decode to the segments that were compiled"
+  }
+}
+
+pub fn approve(curves: [Curve], tables: [Table], bytes: [u8]) -> Checked<List<u8>> fails Rejection {
+  claim succeeds == (decodes_to(bytes, tables) and are_sound(tables, curves))
+  claim if succeeds { contents(result) == bytes }
+
+  decoded = image.decode(bytes) catch _ { fail Rejection.decodes_differently }
+  if decoded != tables { fail Rejection.decodes_differently }
+  if tables.size != curves.size { fail Rejection.wrong_sensors }
+  for sensor, table in tables {
+    check_duties(table)
+    check_accuracy(table, curves[sensor])
+  }
+
+  Checked(copy bytes)
+}
+
+// The checks that need no curve, and so can be made on any image.
+pub fn check_duties(table: Table) fails Rejection {
+  claim succeeds == (never_falls(table) and fits_in_a_byte(table))
+
+  for degrees in 0..256 {
+    temperature = u8(degrees)
+    duty = table.duty_at(temperature)
+    if duty > 255 {
+      fail Rejection.too_high(Place { sensor: table.name, temperature })
+    }
+
+    if temperature > 0 and duty < table.duty_at(temperature - 1) {
+      fail Rejection.falls(Place { sensor: table.name, temperature })
+    }
+  }
+}
+
+fn check_accuracy(table: Table, curve: Curve) fails Rejection {
+  claim succeeds == follows(table, curve)
+
+  for degrees in 0..256 {
+    temperature = u8(degrees)
+    exact = curve.duty_at(temperature)
+    error = table.duty_at(temperature) * exact.denominator - exact.numerator
+    if error.abs() > exact.denominator {
+      fail Rejection.strays(Place { sensor: table.name, temperature })
+    }
+  }
+}
+
+pub fn save(path: Path, checked: Checked<List<u8>>) fails io.Error { io.save(path, reveal checked) }
+
+pub fn contents(checked: Checked<List<u8>>) -> [u8] { reveal checked }
+
+pub spec fn decodes_to(bytes: [u8], tables: [Table]) -> Bool {
+  image.decode(bytes) returns decoded and decoded == tables
+}

@@ -1,0 +1,56 @@
+import ./helpers { curve_of, table_of }
+
+// The verdict on a table, when it's offered for a curve that rises a step each degree up to 100.
+fn verdict(segments: [(u8, u8, u16)]) -> Rejection? {
+  tables = [table_of(segments)]
+  _ = approve([curve_of([(0, 0), (100, 100)])], tables, image.encode(tables)) catch e { return e }
+  none
+}
+
+fn at(temperature: u8) -> Place { Place { sensor: "cpu", temperature } }
+
+test "a table may be one step off, either way" {
+  expect verdict([(0, 0, 256), (100, each(99, 100, 101), 0)]) is none
+}
+
+test "a table that's further off is rejected" {
+  expect verdict([(0, 0, 256), (100, 102, 0)]) == :strays(at(100))
+  expect verdict([(0, 0, 256), (98, 98, 0)]) == :strays(at(100))
+  expect verdict([(0, 2, 256), (98, 100, 0)]) == :strays(at(0))
+  expect verdict([(0, 0, 256), (100, 100, 0), (255, 102, 0)]) == :strays(at(255))
+}
+
+test "a fall is rejected, even within a step of the curve" {
+  expect verdict([(0, 0, 256), (100, 100, 0), (255, 99, 0)]) == :falls(at(255))
+}
+
+test "a duty of 256 is rejected, though it's within a step of 255" {
+  tables = [table_of([(0, 255, 1)])]
+  expect approve([curve_of([(0, 255)])], tables, image.encode(tables)) fails :too_high(at(128))
+}
+
+test "a sensor is checked even where a higher one hides it" {
+  tables = [table_of([(0, 200, 0)]), table_of([(0, 10, 0), (50, 9, 0)])]
+  expect approve(
+    [curve_of([(0, 200)]), curve_of([(0, 10)])],
+    tables,
+    image.encode(tables),
+  ) fails :falls(at(50))
+}
+
+test "bytes that don't give back the compiled segments are rejected" {
+  curves = [curve_of([(0, 7)])]
+  tables = [table_of([(0, 7, 0)])]
+  same_duties = image.encode([table_of([(0, 7, 0), (9, 7, 0)])])
+  expect approve(curves, tables, same_duties) fails :decodes_differently
+  expect approve(curves, tables, image.encode(tables)[1..]) fails :decodes_differently
+}
+
+test "a missing sensor is rejected" {
+  tables = [table_of([(0, 7, 0)])]
+  expect approve(
+    [curve_of([(0, 7)]), curve_of([(0, 9)])],
+    tables,
+    image.encode(tables),
+  ) fails :wrong_sensors
+}
