@@ -1,0 +1,81 @@
+// Reads the text that describes the curves. It has a line for each sensor:
+//
+//   cpu: 30=40 50=90 80=255  # temperature=duty
+import ./controller { Name }
+import ./curves { Curve, Point }
+import ./image { max_sensors }
+
+pub data Mistake { line_number: Int, problem: Problem }
+
+pub type Problem =
+  | no_colon
+  | bad_name
+  | repeated_name(Text)
+  | too_many_sensors
+  | no_points
+  | bad_point(Text)
+  | out_of_order(before: Point, after: Point)
+  | falling(before: Point, after: Point)
+
+pub fn Problem.message(self) -> Text {
+  match self {
+    :no_colon => "expected a sensor and its points, as in cpu: 30=40 80=255"
+    :bad_name => "a sensor's name takes 1 to 255 bytes"
+    :repeated_name(name) => "{name} already has a curve"
+    :too_many_sensors => "an image holds at most {max_sensors} sensors"
+    :no_points => "a curve needs at least one point"
+    :bad_point(word) =>
+      "expected temperature=duty, both whole numbers from 0 to 255, but found {word}"
+    :out_of_order(before, after) =>
+      "temperatures have to rise, but {written(after)} comes after {written(before)}"
+    :falling(before, after) => "the duty falls from {written(before)} to {written(after)}"
+  }
+}
+
+fn written(point: Point) -> Text { "{point.temperature}={point.duty}" }
+
+pub fn parse(text: Str) -> List<Curve> fails Mistake {
+  claim if succeeds { result.size <= max_sensors }
+
+  var curves = List<Curve>()
+  for index, line in text.trim_prefix("\u{feff}").lines() {
+    (content, _) = line.cut('#')
+    if content.is_blank() { continue }
+    line_number = index + 1
+    curve = parse_curve(content) catch problem { fail Mistake { line_number, problem } }
+    if curves.any(earlier => earlier.name == curve.name) {
+      fail Mistake { line_number, problem: :repeated_name(curve.name) }
+    }
+
+    if curves.size == max_sensors { fail Mistake { line_number, problem: :too_many_sensors } }
+    curves.push(curve)
+  }
+
+  curves
+}
+
+fn parse_curve(line: Str) -> Curve fails Problem {
+  (label, some(rest)) = line.cut(':') else fail Problem.no_colon
+  name = Name.of(label.trim()) else fail Problem.bad_name
+
+  var points = List<Point>()
+  for word in rest.words() {
+    point = parse_point(word) else fail Problem.bad_point(word)
+    if points.last() is some(before) {
+      if point.temperature <= before.temperature { fail Problem.out_of_order(before, point) }
+      if point.duty < before.duty { fail Problem.falling(before, point) }
+    }
+
+    points.push(point)
+  }
+
+  if points.is_empty() { fail Problem.no_points }
+  Curve { name, points }
+}
+
+fn parse_point(word: Str) -> Point? {
+  (temperature, duty) = word.cut('=')
+  Point { temperature: try parse_byte(temperature), duty: try parse_byte(try duty) }
+}
+
+fn parse_byte(digits: Str) -> u8? { u8.of(try digits.parse_digits(10)) }

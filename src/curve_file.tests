@@ -1,0 +1,65 @@
+import ./helpers { curve_from_any, curve_of }
+
+fn mistake_in(text: Str) -> Text {
+  _ = parse(text) catch mistake { return "{mistake.line_number}: {mistake.problem.message()}" }
+  "none"
+}
+
+test "each line is a sensor's curve" {
+  expect parse("# Case fan\n\ncpu: 30=40 80=255  # loud\n  drive bay :\t0=0\n")
+    == [curve_of([(30, 40), (80, 255)]), Curve { ..curve_of([(0, 0)]), name: "drive bay" }]
+  expect parse("# nothing yet\n").is_empty()
+}
+
+test "a file from a Windows editor reads the same" {
+  expect parse("\u{feff}cpu: 30=40\r\n\r\n") == [curve_of([(30, 40)])]
+}
+
+test "a curve that's written out reads back" (first: (u8, u8), more: List<(u8, u8)>) {
+  curve = curve_from_any(first, more)
+  expect parse("cpu: {curve.points.map(point => written(point)).join(" ")}") == [curve]
+}
+
+test "a point is two bytes, in digits" {
+  word = each(
+    "30",
+    "30=",
+    "=40",
+    "256=1",
+    "1=256",
+    "-1=5",
+    "1.5=2",
+    "1=50%",
+    "1=2=3",
+    "1=2,",
+    "1=99999999999999999999",
+  )
+  expect mistake_in("cpu: {word}")
+    == "1: expected temperature=duty, both whole numbers from 0 to 255, but found {word}"
+}
+
+test "a mistake is reported with its line" {
+  expect mistake_in("# one\n\ncpu 30=40")
+    == "3: expected a sensor and its points, as in cpu: 30=40 80=255"
+  expect mistake_in(": 30=40") == "1: a sensor's name takes 1 to 255 bytes"
+  expect mistake_in("{"n".repeat(256)}: 30=40") == "1: a sensor's name takes 1 to 255 bytes"
+  expect mistake_in("cpu: # 30=40") == "1: a curve needs at least one point"
+  expect mistake_in("cpu: 1=1\ncpu : 2=2") == "2: cpu already has a curve"
+  expect mistake_in("cpu: 30=40 30=50")
+    == "1: temperatures have to rise, but 30=50 comes after 30=40"
+  expect mistake_in("cpu: 30=40 20=10")
+    == "1: temperatures have to rise, but 20=10 comes after 30=40"
+  expect mistake_in("gpu: 0=255\ncpu: 30=40 50=39") == "2: the duty falls from 30=40 to 50=39"
+}
+
+test "255 sensors fit, and no more" {
+  lines = List.filled_by(256, number => "sensor {number}: 0=0")
+  expect parse(lines[..255].join("\n")).size == 255
+  expect mistake_in(lines.join("\n")) == "256: an image holds at most 255 sensors"
+}
+
+test "damaged text is read or refused, with no panic" (position: u8, byte: u8) {
+  var bytes = copy "cpu: 30=40 50=90 # a\ngpu: 0=0 255=255\n".bytes
+  bytes[position % bytes.size] = byte
+  _ = mistake_in(bytes.utf8_lossy())
+}
