@@ -10,6 +10,7 @@ import ./curve_file
 import ./curves { Curve }
 import ./guarantees { are_sound }
 import ./image
+import ./review
 
 // Whatever is saved decodes to tables that are sound for the curves that were read.
 claim before io.save(_, bytes) {
@@ -20,18 +21,24 @@ claim before io.save(_, bytes) {
 
 claim never uses files except [files.read, io.save]
 
-// Builds the binary image that a fan controller runs.
+// Builds the binary image that a fan controller runs, or shows what's in one.
 data Options { command: Command }
 
 type Command =
   | compile(curves: cli.File, Compile)  // compile and check the curves, and write their image
+  | decode(image: cli.File, Decode)     // print an image's segments, for review
 
 data Compile {
   out: cli.File,  // where to write the image
 }
 
+data Decode {
+  duties: Bool,  // print the duty at each temperature instead
+}
+
 Options is cli.Cli { command as "COMMAND" }
 Compile is cli.Cli { out as "-o --out IMAGE" }
+Decode is cli.Cli
 
 // Each case holds the message for the user.
 type Failure = refused(Text) | cannot_start(Text) | write_failed(Text)
@@ -68,9 +75,29 @@ fn compile_file(source: cli.File, out: cli.File) fails Failure {
   checker.save(out.path(), checked) catch e { fail Failure.write_failed("{e}") }
 }
 
+fn decode_file(file: cli.File, options: Decode) fails Failure {
+  bytes = io.read(file.path()) catch e { fail Failure.cannot_start("{e}") }
+  tables = image.decode(bytes) catch damage {
+    fail Failure.refused("{file.text()}: {damage.message}")
+  }
+
+  listing = if options.duties { review.list_duties(tables) } else { review.list_segments(tables) }
+  io.with_stdout(print => print(listing)) catch e {
+    fail Failure.write_failed("the output is incomplete: {e}")
+  }
+
+  // Another program may have written the image. This comes last, so that its fault can be seen.
+  for table in tables {
+    checker.check_duties(table) catch rejection {
+      fail Failure.refused("{file.text()}: {rejection.message()}")
+    }
+  }
+}
+
 fn run(command: Command) fails Failure {
   match command {
     :compile(source, options) => compile_file(source, options.out)
+    :decode(file, options) => decode_file(file, options)
   }
 }
 

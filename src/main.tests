@@ -69,3 +69,51 @@ test "whatever fails, the image is the old one or the new one" with scenarios {
 test "two builds at once act as if one ran after the other" with scenarios {
   with_tool(() => check_concurrent("compile case.txt -o fan.bin", "compile fixed.txt -o fan.bin"))
 }
+
+test "decode prints the segments that were compiled" with scenarios {
+  listing = """
+    sensor  from   to  base    Q8.8  slope  reaches
+    cpu        0   29    40  0x0000  0.000       40
+    cpu       30   49    40  0x0280  2.500       88
+    cpu       50   79    90  0x0580  5.500      250
+    cpu       80  255   255  0x0000  0.000      255
+    drive      0   34     0  0x0000  0.000        0
+    drive     35   54     0  0x080d  8.051      153
+    drive     55  255   161  0x0000  0.000      161
+
+    """
+  with_tool(() => {
+    expect run_command("compile case.txt -o fan.bin") == CommandResult {}
+    expect run_command("decode fan.bin") == CommandResult { stdout: listing }
+    expect run_command("decode fan.bin --duties").stdout
+      .contains("\n         50   90    121  121\n")
+  })
+}
+
+test "decode refuses what isn't a whole image" with scenarios {
+  with_tool(() => {
+    write_file("short.bin", image.encode([table_of([(0, 9, 0)])])[..15])
+    expect run_command("decode short.bin")
+      == failure(1, "short.bin: its checksum is wrong, so it's damaged or cut short")
+    expect run_command("decode case.txt") == failure(1, "case.txt: it isn't a fan controller image")
+    expect run_command("decode none") == failure(2, "\"none\": no such file or folder")
+  })
+}
+
+test "decode shows an unsafe image, and then reports its fault" with scenarios {
+  falling = [table_of([(0, 9, 0), (60, 8, 0)])]
+  wrapping = [table_of([(0, 200, 256)])]
+  with_tool(() => {
+    write_file("a.bin", image.encode(falling))
+    write_file("b.bin", image.encode(wrapping))
+    expect run_command("decode a.bin") == CommandResult {
+      ..failure(1, "a.bin: the duty of cpu falls at temperature 60"),
+      stdout: review.list_segments(falling),
+    }
+
+    expect run_command("decode b.bin") == CommandResult {
+      ..failure(1, "b.bin: the duty of cpu goes past 255 at temperature 56"),
+      stdout: review.list_segments(wrapping),
+    }
+  })
+}
