@@ -1,0 +1,79 @@
+#!/usr/bin/env python3
+# Plays the controller, from README.md's description alone, on images that the built program wrote.
+import os
+import random
+import struct
+import subprocess
+import zlib
+from fractions import Fraction
+
+
+def run(*arguments):
+    command = [os.environ["PROGRAM"], *arguments]
+    return subprocess.run(command, check=True, stdout=subprocess.PIPE, text=True).stdout
+
+
+def load(image):
+    assert image[:4] == b"FAN1"
+    assert image[-4:] == struct.pack("<I", zlib.crc32(image[:-4]))
+    tables, at = {}, 5
+    for _ in range(image[4]):
+        name = image[at + 1 : at + 1 + image[at]].decode()
+        at += 1 + image[at]
+        (count,) = struct.unpack_from("<H", image, at)
+        tables[name] = list(struct.iter_unpack("<BBH", image[at + 2 : at + 2 + 4 * count]))
+        at += 2 + 4 * count
+    assert at == len(image) - 4
+    return tables
+
+
+def duty(segments, temperature):
+    start, base, slope = [segment for segment in segments if segment[0] <= temperature][-1]
+    return base + ((slope * (temperature - start) + 128) >> 8)
+
+
+def exact(points, temperature):
+    if temperature <= points[0][0]:
+        return points[0][1]
+    for (left, low), (right, high) in zip(points, points[1:]):
+        if temperature <= right:
+            return low + Fraction((high - low) * (temperature - left), right - left)
+    return points[-1][1]
+
+
+def random_curve(size):
+    return list(zip(sorted(random.sample(range(256), size)), sorted(random.choices(range(256), k=size))))
+
+
+def try_curves(curves):
+    with open("curves.txt", "w") as file:
+        for name, points in curves.items():
+            print(f"{name}:", *(f"{point[0]}={point[1]}" for point in points), file=file)
+    run("compile", "curves.txt", "-o", "fan.bin")
+    with open("fan.bin", "rb") as file:
+        tables = load(file.read())
+    assert list(tables) == list(curves)
+
+    listed = [line.split() for line in run("decode", "fan.bin").splitlines()[1:]]
+    assert [(row[0], int(row[1]), int(row[3]), int(row[4], 16)) for row in listed] == [
+        (name, *segment) for name, segments in tables.items() for segment in segments
+    ]
+
+    rows = run("decode", "fan.bin", "--duties").splitlines()[1:]
+    previous = 0
+    for temperature in range(256):
+        duties = [duty(segments, temperature) for segments in tables.values()]
+        fan = max(duties)
+        assert previous <= fan <= 255
+        assert abs(fan - max(exact(points, temperature) for points in curves.values())) <= 1
+        assert list(map(int, rows[temperature].split())) == [temperature, *duties, fan]
+        previous = fan
+
+
+random.seed(1)
+for _ in range(40):
+    sensors = range(random.randint(1, 4))
+    try_curves({f"sensor{number}": random_curve(random.randint(1, 6)) for number in sensors})
+
+# The largest image: the most sensors, with the longest names and a point at every temperature.
+try_curves({f"{number:0255}": random_curve(256) for number in range(255)})
