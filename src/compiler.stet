@@ -39,6 +39,8 @@ fn slope_between(from: Point, to: Point) -> u16 {
   u16((256 * rise + run / 2) / run)
 }
 
+// The rest of this file is the proof of `compile`.
+
 spec fn is_sound_at(table: Table, curve: Curve, temperature: u8) -> Bool {
   duty = table.duty_at(temperature)
   0 <= duty <= 255
@@ -46,6 +48,7 @@ spec fn is_sound_at(table: Table, curve: Curve, temperature: u8) -> Bool {
     and (temperature == 255 or duty <= table.duty_at(temperature + 1))
 }
 
+// `climb` is what the controller adds to the base, `degrees` past the segment's start.
 proof fn line_is_followed(from: Point, to: Point, degrees: Int, slope: Int, climb: Int) {
   require from.temperature < to.temperature, from.duty <= to.duty
   require 0 <= degrees < to.temperature - from.temperature
@@ -56,12 +59,12 @@ proof fn line_is_followed(from: Point, to: Point, degrees: Int, slope: Int, clim
   claim (climb - 1) * run < rise * degrees < (climb + 1) * run
   claim 0 <= climb <= rise
 
+  // The slope is rounded by at most half a 256th, and the climb by at most half a step.
   prove -run <= 2 * (slope * run - 256 * rise) <= run
-  prove -run * degrees <= 2 * (slope * run - 256 * rise) * degrees <= run * degrees
-  prove run * degrees < run * 256
   prove -128 * run <= (256 * climb - slope * degrees) * run <= 128 * run
 }
 
+// `lead` counts the level segment that comes before the first point, if there is one.
 proof fn compiled_table_is_sound_at(table: Table, curve: Curve, temperature: u8) {
   spec points = curve.points
   spec lead = if points[0].temperature > 0 { 1 } else { 0 }

@@ -80,7 +80,6 @@ fn read_tables(body: [u8]) -> List<Table> {
   count = input.u8()
   if count == 0 { fail Damage.no_sensors }
   for done in 0..count {
-    invariant found.size == done
     invariant every tables: List<Table> {
       if is_body_of(body, tables) {
         count == tables.size
