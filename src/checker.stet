@@ -75,7 +75,8 @@ fn check_accuracy(table: Table, curve: Curve) fails Rejection {
 
 pub fn save(path: Path, checked: Checked<List<u8>>) fails io.Error { io.save(path, reveal checked) }
 
-pub fn contents(checked: Checked<List<u8>>) -> [u8] { reveal checked }
+// A claim can't open the seal itself, so the one on `approve` looks through this.
+fn contents(checked: Checked<List<u8>>) -> [u8] { reveal checked }
 
 pub spec fn decodes_to(bytes: [u8], tables: [Table]) -> Bool {
   image.decode(bytes) returns decoded and decoded == tables

@@ -29,6 +29,9 @@ pub fn Segment.duty_at(self, temperature: u8) -> Int {
 pub fn Table.end_of(self, index: Size) -> u8 {
   require index < @segments.size
 
+  // The segments leave no gap, so the claim on `duty_at` covers every temperature.
+  claim result + 1 == (@segments.get(index + 1).map(next => Int(next.start)) else 256)
+
   if index + 1 < @segments.size { @segments[index + 1].start - 1 } else { 255 }
 }
 
