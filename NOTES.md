@@ -15,3 +15,13 @@
 3. A duty never goes past 255, where a byte would wrap around and stop the fan.
 4. Decoding a written image gives back exactly the segments that were compiled.
 5. No image is written unless it has passed the checks, and a failed build never leaves part of one.
+
+## Other rules
+- A sensor's name is what comes before the colon, without the spaces around it. Two sensors can't
+  share one, and upper and lower case differ.
+- A file with no curves is refused. Only the first mistake in a file is reported.
+- Each point starts a segment, even if it's in line with its neighbors.
+- `compile` replaces an existing image, but refuses to replace the curves file itself.
+- `decode` prints nothing of a damaged image. If a whole image has a duty that falls or goes past
+  255, it prints the listing, reports the first fault and exits with 1. An image doesn't hold its
+  curves, so `decode` can't check how closely it follows them.
