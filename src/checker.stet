@@ -13,6 +13,7 @@ pub type Rejection =
   | too_high(Place)
   | strays(Place)
   | wrong_sensors
+  | wrong_name(expected: Text, found: Text)
   | decodes_differently
 
 pub data Place { sensor: Text, temperature: u8 }
@@ -24,6 +25,7 @@ pub fn Rejection.message(self) -> Text {
     :strays(at) =>
       "the duty of {at.sensor} is over a step from its curve at temperature {at.temperature}"
     :wrong_sensors => "there isn't one table for each curve"
+    :wrong_name(expected, found) => "the table for {expected} is named {found}"
     :decodes_differently => "the image doesn't decode to the segments that were compiled"
   }
 }
@@ -36,8 +38,10 @@ pub fn approve(curves: [Curve], tables: [Table], bytes: [u8]) -> Checked<List<u8
   if decoded != tables { fail Rejection.decodes_differently }
   if tables.size != curves.size { fail Rejection.wrong_sensors }
   for sensor, table in tables {
+    curve = curves[sensor]
+    if table.name != curve.name { fail Rejection.wrong_name(curve.name, table.name) }
     check_duties(table)
-    check_accuracy(table, curves[sensor])
+    check_accuracy(table, curve)
   }
 
   Checked(copy bytes)

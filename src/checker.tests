@@ -54,3 +54,12 @@ test "a missing sensor is rejected" {
     image.encode(tables),
   ) fails :wrong_sensors
 }
+
+test "a table with another sensor's name is rejected, even if their curves are the same" {
+  curves = [curve_of([(0, 7)]), Curve { ..curve_of([(0, 7)]), name: "drive" }]
+  cpu = table_of([(0, 7, 0)])
+  drive = Table { ..cpu, name: "drive" }
+  expect approve(curves, [cpu, drive], image.encode([cpu, drive])) succeeds
+  expect approve(curves, [drive, cpu], image.encode([drive, cpu])) fails :wrong_name("cpu", "drive")
+  expect approve(curves, [cpu, cpu], image.encode([cpu, cpu])) fails :wrong_name("drive", "cpu")
+}

@@ -30,8 +30,12 @@ pub spec fn follows(table: Table, curve: Curve) -> Bool {
   }
 }
 
+// The name is what says which sensor a table is for.
 pub spec fn is_sound(table: Table, curve: Curve) -> Bool {
-  never_falls(table) and fits_in_a_byte(table) and follows(table, curve)
+  table.name == curve.name
+    and never_falls(table)
+    and fits_in_a_byte(table)
+    and follows(table, curve)
 }
 
 pub spec fn are_sound(tables: [Table], curves: [Curve]) -> Bool {
