@@ -12,12 +12,22 @@ import ./guarantees { are_sound }
 import ./image
 import ./review
 
-// Whatever is saved decodes to tables that are sound for the curves that were read.
-claim before io.save(_, bytes) {
-  any curve_file.parse(_) returned curves {
-    image.decode(bytes) returns tables and are_sound(tables, curves)
+// Only `compile` saves, where the user asked it to, and the image is for the file that they named.
+claim before io.save(path, bytes) {
+  any cli.read<Options>(_, _, _, _, _) returned options {
+    options.command is :compile(source, compile)
+      and path == compile.out.path()
+      and is_image_for_file(bytes, source)
   }
 }
+
+// The image never replaces its own curves.
+claim before io.save(path, _) {
+  every io.read_text(source, _) returned _ { io.is_same_file(source, path) returned false }
+}
+
+// What's saved survives a power cut.
+claim before io.save(_, _, durable) { durable }
 
 claim never uses files except [files.read, io.save]
 
@@ -42,6 +52,16 @@ Decode is cli.Cli
 
 // Each case holds the message for the user.
 type Failure = refused(Text) | cannot_start(Text) | write_failed(Text)
+
+// Whether the bytes decode to sound tables for the curves in the very text that the file gave.
+spec fn is_image_for_file(bytes: [u8], source: cli.File) -> Bool {
+  any io.read_text(path, _) returned text {
+    path == source.path()
+      and curve_file.parse(text) returns curves
+      and image.decode(bytes) returns tables
+      and are_sound(tables, curves)
+  }
+}
 
 fn build_image(curves: [Curve]) -> Checked<List<u8>> fails checker.Rejection {
   require 1 <= curves.size <= image.max_sensors

@@ -24,7 +24,10 @@ test ! -e falling.bin
 
 ln -s case.txt link.txt
 expect_exit 2 compile case.txt -o link.txt
+ln case.txt hard.txt
+expect_exit 2 compile case.txt -o hard.txt
 grep -q '^cpu:' case.txt
+grep -q '^cpu:' hard.txt
 
 expect_exit 0 --help
 grep -q usage out
