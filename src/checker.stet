@@ -2,7 +2,7 @@
 import io
 import ./controller { Table }
 import ./curves { Curve }
-import ./guarantees { are_sound, fits_in_a_byte, follows, never_falls }
+import ./guarantees { are_sound, follows, is_safe }
 import ./image
 
 // Only `approve` makes one, and `save` takes nothing else.
@@ -49,7 +49,7 @@ pub fn approve(curves: [Curve], tables: [Table], bytes: [u8]) -> Checked<List<u8
 
 // The checks that need no curve, and so can be made on any image.
 pub fn check_duties(table: Table) fails Rejection {
-  claim succeeds == (never_falls(table) and fits_in_a_byte(table))
+  claim succeeds == is_safe(table)
 
   for degrees in 0..256 {
     temperature = u8(degrees)

@@ -12,6 +12,9 @@ pub spec fn fits_in_a_byte(table: Table) -> Bool {
   every temperature: u8 { 0 <= table.duty_at(temperature) <= 255 }
 }
 
+// All that can be asked of a table without its curve.
+pub spec fn is_safe(table: Table) -> Bool { never_falls(table) and fits_in_a_byte(table) }
+
 pub spec fn is_at_least(exact: ExactDuty, duty: Int) -> Bool {
   exact.numerator >= duty * exact.denominator
 }
@@ -32,10 +35,7 @@ pub spec fn follows(table: Table, curve: Curve) -> Bool {
 
 // The name is what says which sensor a table is for.
 pub spec fn is_sound(table: Table, curve: Curve) -> Bool {
-  table.name == curve.name
-    and never_falls(table)
-    and fits_in_a_byte(table)
-    and follows(table, curve)
+  table.name == curve.name and is_safe(table) and follows(table, curve)
 }
 
 pub spec fn are_sound(tables: [Table], curves: [Curve]) -> Bool {

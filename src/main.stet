@@ -8,7 +8,7 @@ import ./checker { Checked }
 import ./compiler
 import ./curve_file
 import ./curves { Curve }
-import ./guarantees { are_sound }
+import ./guarantees { are_sound, is_safe }
 import ./image
 import ./review
 
@@ -95,7 +95,35 @@ fn compile_file(source: cli.File, out: cli.File) fails Failure {
   checker.save(out.path(), checked) catch e { fail Failure.write_failed("{e}") }
 }
 
+spec fn is_safe_image(bytes: [u8]) -> Bool {
+  image.decode(bytes) returns tables and every table in tables { is_safe(table) }
+}
+
+// Whether the file held a safe image, and its listing is all that was printed.
+spec fn has_listed_safe_image(file: cli.File, options: Decode) -> Bool {
+  any io.read(path, _) returned bytes {
+    path == file.path()
+      and is_safe_image(bytes)
+      and image.decode(bytes) returns tables
+      and if options.duties {
+        io.printed() == review.list_duties(tables).bytes
+      } else {
+        io.printed() == review.list_segments(tables).bytes
+      }
+  }
+}
+
 fn decode_file(file: cli.File, options: Decode) fails Failure {
+  claim if succeeds { has_listed_safe_image(file, options) }
+
+  // Nothing is printed of a damaged image.
+  claim image.decode returned _ or io.printed() == []
+
+  // A safe image is never refused.
+  claim if fails :refused(_) {
+    any io.read(path, _) returned bytes { path == file.path() and not is_safe_image(bytes) }
+  }
+
   bytes = io.read(file.path()) catch e { fail Failure.cannot_start("{e}") }
   tables = image.decode(bytes) catch damage {
     fail Failure.refused("{file.text()}: {damage.message}")

@@ -3,6 +3,7 @@ import server/scenarios {
   CommandResult, check_all_or_nothing, check_concurrent, read_file, read_file_bytes, run_command,
   write_file,
 }
+import ./controller { Table }
 import ./helpers { table_of }
 
 const case_curves = "cpu: 30=40 50=90 80=255\ndrive: 35=0 55=161\n"
@@ -93,7 +94,7 @@ test "decode prints the segments that were compiled" with scenarios {
 test "decode refuses what isn't a whole image" with scenarios {
   with_tool(() => {
     write_file("short.bin", image.encode([table_of([(0, 9, 0)])])[..15])
-    expect run_command("decode short.bin")
+    expect run_command("decode short.bin{each("", " --duties")}")
       == failure(1, "short.bin: its checksum is wrong, so it's damaged or cut short")
     expect run_command("decode case.txt") == failure(1, "case.txt: it isn't a fan controller image")
     expect run_command("decode none") == failure(2, "\"none\": no such file or folder")
@@ -115,5 +116,34 @@ test "decode shows an unsafe image, and then reports its fault" with scenarios {
       ..failure(1, "b.bin: the duty of cpu goes past 255 at temperature 56"),
       stdout: review.list_segments(wrapping),
     }
+  })
+}
+
+test "decode finds a fault in any sensor's table, with either listing" with scenarios {
+  (faulty, fault) = each(
+    (table_of([(0, 9, 0), (1, 8, 0)]), "falls at temperature 1"),
+    (table_of([(0, 9, 0), (255, 8, 0)]), "falls at temperature 255"),
+    (table_of([(0, 1, 256)]), "goes past 255 at temperature 255"),
+  )
+
+  // The other sensors run the fan at full speed, which mustn't hide the fault.
+  var tables = List.filled_by(3, sensor => Table { ..table_of([(0, 255, 0)]), name: "s{sensor}" })
+  tables[each(0..3)] = faulty
+  expected = failure(1, "a.bin: the duty of cpu {fault}")
+  with_tool(() => {
+    write_file("a.bin", image.encode(tables))
+    expect run_command("decode a.bin")
+      == CommandResult { ..expected, stdout: review.list_segments(tables) }
+    expect run_command("decode a.bin --duties")
+      == CommandResult { ..expected, stdout: review.list_duties(tables) }
+  })
+}
+
+test "decode reports only the first fault, and a name can't control the terminal" with scenarios {
+  first = Table { ..table_of([(0, 9, 0), (70, 8, 0), (80, 7, 0)]), name: "a\n\u{1b}[2J" }
+  with_tool(() => {
+    write_file("a.bin", image.encode([first, table_of([(0, 9, 0), (60, 8, 0)])]))
+    expect run_command("decode a.bin").stderr
+      == "fanimage: a.bin: the duty of a\\x0a\\x1b[2J falls at temperature 70\n"
   })
 }

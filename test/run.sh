@@ -29,5 +29,12 @@ expect_exit 2 compile case.txt -o hard.txt
 grep -q '^cpu:' case.txt
 grep -q '^cpu:' hard.txt
 
+if [ -w /dev/full ]; then
+  code=0
+  "$PROGRAM" decode fan.bin > /dev/full 2> err || code=$?
+  test "$code" = 3
+  grep -q 'the output is incomplete' err
+fi
+
 expect_exit 0 --help
 grep -q usage out
