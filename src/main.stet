@@ -74,6 +74,16 @@ fn build_image(curves: [Curve]) -> Checked<List<u8>> fails checker.Rejection {
 }
 
 fn compile_file(source: cli.File, out: cli.File) fails Failure {
+  claim succeeds == (io.save returned _)
+  claim io.save.calls.size <= 1
+
+  // Curves that can be parsed are never refused.
+  claim if fails :refused(_) {
+    any io.read_text(path, _) returned text {
+      path == source.path() and not (curve_file.parse(text) returns curves and curves.size > 0)
+    }
+  }
+
   text = io.read_text(source.path()) catch e { fail Failure.cannot_start("{e}") }
   curves = curve_file.parse(text) catch mistake {
     fail Failure.refused("{source.text()}:{mistake.line_number}: {mistake.problem.message()}")
@@ -150,6 +160,16 @@ fn run(command: Command) fails Failure {
 }
 
 fn main() -> u8 {
+  // Exit code 0 means that the command was carried out. `cli.report` decides if there wasn't one.
+  claim if result == 0 {
+    cli.read failed _ or any cli.read<Options>(_, _, _, _, _) returned options {
+      match options.command {
+        :compile(_, _) => io.save returned _
+        :decode(file, decode) => has_listed_safe_image(file, decode)
+      }
+    }
+  }
+
   options = cli.read<Options>("fanimage") catch e { return cli.report(e) }
   run(options.command) catch failure {
     return match failure {

@@ -57,6 +57,11 @@ test "a file that can't be read or written is reported" with scenarios {
     expect run_command("compile case.txt -o none/fan.bin")
       == failure(3, "\"none/fan.bin\": no such file or folder")
     expect run_command("compile case.txt").exit_code == 2
+
+    write_file("latin1.txt", concat(["cpu: 0=9 # ", [u8(0xb0)], "C"]))
+    expect run_command("compile latin1.txt -o fan.bin")
+      == failure(2, "\"latin1.txt\": it isn't UTF-8 text")
+    expect read_file_bytes("fan.bin") is none
   })
 }
 
