@@ -1,6 +1,6 @@
 // Turns a curve into the segments that the controller can follow.
 import ./controller { Segment, Table }
-import ./curves { Curve, Point }
+import ./curves { Curve, Point, is_in_order }
 import ./guarantees { is_sound, is_within_one_step }
 
 // Each point starts a segment, so a slope's rounding error never carries past the next point.
@@ -20,10 +20,15 @@ pub fn compile(curve: Curve) -> Table {
     segments.insert(0, Segment { start: 0, base: points[0].duty, slope: 0 })
   }
 
+  // There are at most 256 segments, since each starts at a different temperature.
+  proof temperatures_spread_out(points, points.size - 1)
   Table { name: curve.name, segments }
 }
 
 fn segment_from(points: [Point], index: Size) -> Segment {
+  require index < points.size
+  proved require is_in_order(points)
+
   point = points[index]
   slope = if points.get(index + 1) is some(next) { slope_between(point, next) } else { 0 }
   Segment { start: point.temperature, base: point.duty, slope }
@@ -40,6 +45,14 @@ fn slope_between(from: Point, to: Point) -> u16 {
 }
 
 // The rest of this file is the proof of `compile`.
+
+proof fn temperatures_spread_out(points: [Point], index: Size) {
+  require is_in_order(points), index < points.size
+
+  claim points[index].temperature >= points[0].temperature + index
+
+  if index > 0 { temperatures_spread_out(points, index - 1) }
+}
 
 spec fn is_sound_at(table: Table, curve: Curve, temperature: u8) -> Bool {
   duty = table.duty_at(temperature)

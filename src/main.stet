@@ -1,5 +1,6 @@
 // The fanimage command. README.md describes its files and its exit codes.
 must be proved
+must not panic
 
 import cli
 import io
