@@ -58,6 +58,9 @@ fn put_table(edit bytes: List<u8>, table: Table) {
 pub fn decode(bytes: [u8]) -> List<Table> fails Damage {
   claim never panics
   claim if succeeds { 1 <= result.size <= max_sensors }
+
+  // It accepts every image, and nothing else.
+  claim if succeeds { is_image_of(bytes, result) }
   claim every tables: List<Table> {
     if is_image_of(bytes, tables) { succeeds and result == tables }
   }
@@ -71,7 +74,7 @@ pub fn decode(bytes: [u8]) -> List<Table> fails Damage {
 }
 
 fn read_tables(body: [u8]) -> List<Table> {
-  claim if succeeds { 1 <= result.size <= max_sensors }
+  claim if succeeds { is_body_of(body, result) }
   claim every tables: List<Table> {
     if is_body_of(body, tables) { succeeds and result == tables }
   }
@@ -80,6 +83,7 @@ fn read_tables(body: [u8]) -> List<Table> {
   count = input.u8()
   if count == 0 { fail Damage.no_sensors }
   for done in 0..count {
+    invariant found.size == done and body == [count] + found.flat_map(table_bytes) + input.rest
     invariant every tables: List<Table> {
       if is_body_of(body, tables) {
         count == tables.size
@@ -96,6 +100,7 @@ fn read_tables(body: [u8]) -> List<Table> {
 }
 
 fn read_table(edit input: Cursor) -> Table {
+  claim if succeeds { old input.rest == table_bytes(result) + input.rest }
   claim every table: Table {
     if (old input.rest).starts_with(table_bytes(table)) {
       succeeds and result == table and old input.rest == table_bytes(table) + input.rest
@@ -109,6 +114,7 @@ fn read_table(edit input: Cursor) -> Table {
 }
 
 fn read_name(edit input: Cursor) -> Name {
+  claim if succeeds { old input.rest == name_bytes(result) + input.rest }
   claim every name: Name {
     if (old input.rest).starts_with(name_bytes(name)) {
       succeeds and result == name and old input.rest == name_bytes(name) + input.rest
@@ -121,6 +127,7 @@ fn read_name(edit input: Cursor) -> Name {
 }
 
 fn read_segments(edit input: Cursor) -> List<Segment> {
+  claim if succeeds { old input.rest == segments_bytes(result) + input.rest }
   claim every segments: List<Segment> {
     if segments.size <= 256 and (old input.rest).starts_with(segments_bytes(segments)) {
       succeeds and result == segments and old input.rest == segments_bytes(segments) + input.rest
@@ -130,6 +137,8 @@ fn read_segments(edit input: Cursor) -> List<Segment> {
   count = input.le16()
   var found = List<Segment>()
   for done in 0..count {
+    invariant found.size == done
+    invariant old input.rest == two_bytes(count) + found.flat_map(segment_bytes) + input.rest
     invariant every segments: List<Segment> {
       if segments.size <= 256 and (old input.rest).starts_with(segments_bytes(segments)) {
         count == segments.size
@@ -146,6 +155,7 @@ fn read_segments(edit input: Cursor) -> List<Segment> {
 }
 
 fn read_segment(edit input: Cursor) -> Segment {
+  claim if succeeds { old input.rest == segment_bytes(result) + input.rest }
   claim every segment: Segment {
     if (old input.rest).starts_with(segment_bytes(segment)) {
       succeeds and result == segment and old input.rest == segment_bytes(segment) + input.rest
