@@ -19,6 +19,8 @@
 ## Other rules
 - A sensor's name is what comes before the colon, without the spaces around it. Two sensors can't
   share one, and upper and lower case differ.
+- Lines end with LF or CR LF. A comment that goes on after a lone CR is refused, since it could hide
+  a sensor's line.
 - A file with no curves is refused. Only the first mistake in a file is reported.
 - Each point starts a segment, even if it's in line with its neighbors.
 - `compile` replaces an existing image, but refuses to replace the curves file itself.

@@ -8,6 +8,7 @@ import ./image { max_sensors }
 pub data Mistake { line_number: Int, problem: Problem }
 
 pub type Problem =
+  | lone_return
   | no_colon
   | bad_name
   | repeated_name(Text)
@@ -19,6 +20,7 @@ pub type Problem =
 
 pub fn Problem.message(self) -> Text {
   match self {
+    :lone_return => "a comment runs past a carriage return, but lines have to end with LF or CR LF"
     :no_colon => "expected a sensor and its points, as in cpu: 30=40 80=255"
     :bad_name => "a sensor's name takes 1 to 255 bytes"
     :repeated_name(name) => "{name} already has a curve"
@@ -39,9 +41,15 @@ pub fn parse(text: Str) -> List<Curve> fails Mistake {
 
   var curves = List<Curve>()
   for index, line in text.trim_prefix("\u{feff}").lines() {
-    (content, _) = line.cut('#')
-    if content.is_blank() { continue }
     line_number = index + 1
+    (content, comment) = line.cut('#')
+
+    // An editor shows what follows a carriage return as a new line, which may hold a curve.
+    if comment is some(remark) and remark.trim_end().has('\r') {
+      fail Mistake { line_number, problem: :lone_return }
+    }
+
+    if content.is_blank() { continue }
     curve = parse_curve(content) catch problem { fail Mistake { line_number, problem } }
     if curves.any(earlier => earlier.name == curve.name) {
       fail Mistake { line_number, problem: :repeated_name(curve.name) }

@@ -63,3 +63,10 @@ test "damaged text is read or refused, with no panic" (position: u8, byte: u8) {
   bytes[position % bytes.size] = byte
   _ = mistake_in(bytes.utf8_lossy())
 }
+
+test "a comment can't hide the lines after a lone carriage return" {
+  problem = "a comment runs past a carriage return, but lines have to end with LF or CR LF"
+  expect mistake_in("cpu: 30=40 # loud\rgpu: 0=255\r") == "1: {problem}"
+  expect mistake_in("cpu: 30=40\n#\rgpu: 0=255\n") == "2: {problem}"
+  expect parse("cpu: 30=40 # loud{each("\r", "\r\n", "\r\r\n")}") == [curve_of([(30, 40)])]
+}
