@@ -18,7 +18,7 @@
 
 ## Other rules
 - A sensor's name is what comes before the colon, without the spaces around it. Two sensors can't
-  share one, and upper and lower case differ.
+  share one, and upper and lower case differ. A byte-order mark at the start of any line is ignored.
 - Lines end with LF or CR LF. A comment that goes on after a lone CR is refused, since it could hide
   a sensor's line.
 - A file with no curves is refused. Only the first mistake in a file is reported.

@@ -5,6 +5,9 @@ import ./controller { Name }
 import ./curves { Curve, Point }
 import ./image { max_sensors }
 
+// Any line may start with one, if files from a Windows editor were joined.
+const byte_order_mark = "\u{feff}"
+
 pub data Mistake { line_number: Int, problem: Problem }
 
 pub type Problem =
@@ -40,9 +43,9 @@ pub fn parse(text: Str) -> List<Curve> fails Mistake {
   claim if succeeds { result.size <= max_sensors }
 
   var curves = List<Curve>()
-  for index, line in text.trim_prefix("\u{feff}").lines() {
+  for index, line in text.lines() {
     line_number = index + 1
-    (content, comment) = line.cut('#')
+    (content, comment) = line.trim_prefix(byte_order_mark).cut('#')
 
     // An editor shows what follows a carriage return as a new line, which may hold a curve.
     if comment is some(remark) and remark.trim_end().has('\r') {

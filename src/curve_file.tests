@@ -15,6 +15,11 @@ test "a file from a Windows editor reads the same" {
   expect parse("\u{feff}cpu: 30=40\r\n\r\n") == [curve_of([(30, 40)])]
 }
 
+test "a byte-order mark from joining two files isn't part of a name" {
+  expect parse("\u{feff}gpu: 0=9\r\n\u{feff}cpu: 30=40\r\n")[1] == curve_of([(30, 40)])
+  expect mistake_in("\u{feff}cpu: 0=9\r\n\u{feff}cpu: 30=40\r\n") == "2: cpu already has a curve"
+}
+
 test "a curve that's written out reads back" (first: (u8, u8), more: List<(u8, u8)>) {
   curve = curve_from_any(first, more)
   expect parse("cpu: {curve.points.map(point => written(point)).join(" ")}") == [curve]
