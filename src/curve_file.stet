@@ -66,11 +66,20 @@ pub fn parse(text: Str) -> List<Curve> fails Mistake {
 }
 
 fn parse_curve(line: Str) -> Curve fails Problem {
+  claim if succeeds { spells_curve(line, result) }
+  claim every curve: Curve {
+    if spells_curve(line, curve) { succeeds }
+  }
+
   (label, some(rest)) = line.cut(':') else fail Problem.no_colon
   name = Name.of(label.trim()) else fail Problem.bad_name
 
   var points = List<Point>()
+  spec words = rest.word_list()
   for word in rest.words() {
+    invariant points.size <= words.size and _rest.remaining() == words[points.size..]
+    invariant every index, point in points { spells_point(words[index], point) }
+
     point = parse_point(word) else fail Problem.bad_point(word)
     if points.last() is some(before) {
       if point.temperature <= before.temperature { fail Problem.out_of_order(before, point) }
@@ -85,8 +94,26 @@ fn parse_curve(line: Str) -> Curve fails Problem {
 }
 
 fn parse_point(word: Str) -> Point? {
+  claim every point: Point { (result == point) == spells_point(word, point) }
+
   (temperature, duty) = word.cut('=')
   Point { temperature: try parse_byte(temperature), duty: try parse_byte(try duty) }
 }
 
 fn parse_byte(digits: Str) -> u8? { u8.of(try digits.parse_digits(10)) }
+
+// The syntax, as the proofs see it.
+
+spec fn spells_curve(line: [u8], curve: Curve) -> Bool {
+  (label, some(rest)) = line.cut(':') else return false
+  words = rest.word_list()
+  curve.name.bytes == label.trim()
+    and curve.points.size == words.size
+    and every index, point in curve.points { spells_point(words[index], point) }
+}
+
+spec fn spells_point(word: [u8], point: Point) -> Bool {
+  (temperature, some(duty)) = word.cut('=') else return false
+  temperature.parse_digits(10) == Int(point.temperature)
+    and duty.parse_digits(10) == Int(point.duty)
+}
