@@ -40,10 +40,22 @@ pub fn Problem.message(self) -> Text {
 fn written(point: Point) -> Text { "{point.temperature}={point.duty}" }
 
 pub fn parse(text: Str) -> List<Curve> fails Mistake {
-  claim if succeeds { result.size <= max_sensors }
+  // No sensor's line is skipped or misread, and every file that keeps to the syntax is accepted.
+  claim if succeeds { spells_curves(text, result) }
+  claim every curves: List<Curve> {
+    if spells_curves(text, curves) { succeeds and result == curves }
+  }
 
   var curves = List<Curve>()
-  for index, line in text.lines() {
+  lines = text.lines()
+  for index, line in lines {
+    invariant lines_spell_curves(lines[..index], curves)
+    invariant every whole: List<Curve> {
+      if lines_spell_curves(lines, whole) {
+        curves.size <= whole.size and curves == whole[..curves.size]
+      }
+    }
+
     line_number = index + 1
     (content, comment) = line.trim_prefix(byte_order_mark).cut('#')
 
@@ -53,6 +65,7 @@ pub fn parse(text: Str) -> List<Curve> fails Mistake {
     }
 
     if content.is_blank() { continue }
+    proof next_sensor_line(lines, index)
     curve = parse_curve(content) catch problem { fail Mistake { line_number, problem } }
     if curves.any(earlier => earlier.name == curve.name) {
       fail Mistake { line_number, problem: :repeated_name(curve.name) }
@@ -68,7 +81,7 @@ pub fn parse(text: Str) -> List<Curve> fails Mistake {
 fn parse_curve(line: Str) -> Curve fails Problem {
   claim if succeeds { spells_curve(line, result) }
   claim every curve: Curve {
-    if spells_curve(line, curve) { succeeds }
+    if spells_curve(line, curve) { succeeds and result == curve }
   }
 
   (label, some(rest)) = line.cut(':') else fail Problem.no_colon
@@ -104,6 +117,35 @@ fn parse_byte(digits: Str) -> u8? { u8.of(try digits.parse_digits(10)) }
 
 // The syntax, as the proofs see it.
 
+pub spec fn spells_curves(text: Str, curves: [Curve]) -> Bool {
+  lines_spell_curves(text.lines(), curves)
+}
+
+spec fn lines_spell_curves(lines: [Str], curves: [Curve]) -> Bool {
+  sensor_lines = with_content(lines)
+  curves.size == sensor_lines.size
+    and curves.size <= max_sensors
+    and (every sensor, curve in curves { spells_curve(content_of(sensor_lines[sensor]), curve) })
+    and has_distinct_names(curves)
+    and every line in lines { not hides_a_line(line) }
+}
+
+spec fn with_content(lines: [Str]) -> [Str] {
+  lines.filter(line => not content_of(line).is_blank())
+}
+
+spec fn content_of(line: Str) -> Str { line.trim_prefix("\u{feff}").cut('#').0 }
+
+spec fn hides_a_line(line: Str) -> Bool {
+  line.trim_prefix("\u{feff}").cut('#').1 is some(comment) and comment.trim_end().has('\r')
+}
+
+spec fn has_distinct_names(curves: [Curve]) -> Bool {
+  every later in 0..curves.size {
+    every earlier in 0..later { curves[earlier].name != curves[later].name }
+  }
+}
+
 spec fn spells_curve(line: [u8], curve: Curve) -> Bool {
   (label, some(rest)) = line.cut(':') else return false
   words = rest.word_list()
@@ -116,4 +158,15 @@ spec fn spells_point(word: [u8], point: Point) -> Bool {
   (temperature, some(duty)) = word.cut('=') else return false
   temperature.parse_digits(10) == Int(point.temperature)
     and duty.parse_digits(10) == Int(point.duty)
+}
+
+proof fn next_sensor_line(lines: [Str], index: Size) {
+  require index < lines.size, not content_of(lines[index]).is_blank()
+
+  spec sensor = with_content(lines[..index]).size
+  claim sensor < with_content(lines).size and with_content(lines)[sensor] == lines[index]
+
+  prove lines == lines[..index] + [lines[index]] + lines[index + 1..]
+  prove with_content(lines)
+    == with_content(lines[..index]) + [lines[index]] + with_content(lines[index + 1..])
 }
