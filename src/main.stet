@@ -22,6 +22,11 @@ claim before io.save(path, bytes) {
   }
 }
 
+// The checks ran on these very bytes.
+claim before io.save(_, bytes) {
+  any checker.approve(_, _, approved) returned _ { approved == bytes }
+}
+
 // The image never replaces its own curves.
 claim before io.save(path, _) {
   every io.read_text(source, _) returned _ { io.is_same_file(source, path) returned false }
@@ -54,13 +59,15 @@ Decode is cli.Cli
 // Each case holds the message for the user.
 type Failure = refused(Text) | cannot_start(Text) | write_failed(Text)
 
-// Whether the bytes decode to sound tables for the curves in the very text that the file gave.
+// Whether the bytes decode to the tables that were compiled from the very text that the file gave,
+// and those are sound.
 spec fn is_image_for_file(bytes: [u8], source: cli.File) -> Bool {
   any io.read_text(path, _) returned text {
     path == source.path()
       and curve_file.parse(text) returns curves
       and image.decode(bytes) returns tables
       and are_sound(tables, curves)
+      and every sensor, curve in curves { tables[sensor] == compiler.compile(curve) }
   }
 }
 
