@@ -1,5 +1,5 @@
 // Short ways to build curves and tables in tests.
-import ./controller { Segment, Table }
+import ./controller { Name, Segment, Table }
 import ./curves { Curve, Point }
 
 pub fn table_of(segments: [(u8, u8, u16)]) -> Table {
@@ -20,6 +20,13 @@ pub fn curve_from_any(first: (u8, u8), more: [(u8, u8)]) -> Curve {
   temperatures.dedup()
   duties = pairs.map(pair => pair.1).sorted()
   curve_of(List.filled_by(temperatures.size, index => (temperatures[index], duties[index])))
+}
+
+// Any segments make a valid table, once they're sorted and one starts at 0. It needn't be safe.
+pub fn table_from_any(name: Name, drawn: [Segment]) -> Table {
+  var segments = (drawn + [Segment { start: 0, base: 0, slope: 0 }]).sorted_by(each => each.start)
+  segments.dedup_by(each => each.start)
+  Table { name, segments }
 }
 
 // A curve's value in floating point, worked out with none of the program's code.

@@ -1,4 +1,4 @@
-import ./helpers { table_of }
+import ./helpers { table_from_any, table_of }
 
 fn with_checksum(body: [u8]) -> List<u8> {
   var bytes = concat(["FAN1", body])
@@ -18,9 +18,7 @@ test "the format, worked by hand" {
 test "decoding undoes encoding" (first: Name, more: List<(Name, List<Segment>)>) {
   var tables: List<Table> = [Table { ..table_of([(0, 1, 2)]), name: first }]
   for (name, drawn) in more.first_items(max_sensors - 1) {
-    var segments = (drawn + [Segment { start: 0, base: 0, slope: 0 }]).sorted_by(each => each.start)
-    segments.dedup_by(each => each.start)
-    tables.push(Table { name, segments })
+    tables.push(table_from_any(name, drawn))
   }
 
   expect decode(encode(tables)) == tables

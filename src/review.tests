@@ -1,4 +1,49 @@
-import ./helpers { table_of }
+import ./controller { Segment }
+import ./helpers { table_from_any, table_of }
+
+// README.md's formula, with none of the program's code.
+fn model_duty(table: Table, temperature: Int) -> Int {
+  segment = table.segments.last_where(each => each.start <= temperature) else panic("one is at 0")
+  segment.base + ((segment.slope * (temperature - segment.start) + 128) >> 8)
+}
+
+fn numbered_tables(drawn: [List<Segment>]) -> List<Table> {
+  List.filled_by(drawn.size, sensor => table_from_any("s{sensor}", drawn[sensor]))
+}
+
+// The rows below the heading, with one space between cells.
+fn rows_of(listing: Str) -> List<Text> {
+  listing.lines()[1..].map(line => line.words().list().join(" "))
+}
+
+test "every segment is listed as it is, even if it's unsafe" (drawn: List<List<Segment>>) {
+  tables = numbered_tables(drawn)
+  var expected = List<Text>()
+  for table in tables {
+    for segment in table.segments {
+      next = table.segments.first_where(each => each.start > segment.start)
+      to = next.map(each => each.start - 1) else 255
+      slope = (F64(segment.slope) * 0.00390625).to_fixed(3)
+      expected.push(
+        "{table.name} {segment.start} {to} {segment.base} 0x{segment.slope.hex(4)} {slope} "
+          + "{model_duty(table, to)}"
+      )
+    }
+  }
+
+  expect rows_of(list_segments(tables)) == expected
+}
+
+test "every duty is listed as it is, even if it's unsafe" (drawn: [List<Segment>; 3]) {
+  tables = numbered_tables(drawn[..each(1..=3)])
+  expected = List.filled_by(256, temperature => {
+    duties = tables.map(table => model_duty(table, temperature))
+    fan = duties.max() else panic("there's a sensor")
+    "{temperature} {duties.map(duty => "{duty}").join(" ")} {fan}"
+  })
+
+  expect rows_of(list_duties(tables)) == expected
+}
 
 test "the fan's column follows whichever sensor is higher" {
   tables = [table_of([(0, 0, 256)]), Table { ..table_of([(0, 50, 128)]), name: "drive" }]
