@@ -1,5 +1,6 @@
 #!/usr/bin/env python3
 # Plays the controller, from README.md's description alone, on images that the built program wrote.
+# It also writes images of its own, some of them unsafe, for the built program to judge.
 import os
 import random
 import struct
@@ -25,6 +26,15 @@ def load(image):
         at += 2 + 4 * count
     assert at == len(image) - 4
     return tables
+
+
+def save(tables):
+    image = b"FAN1" + bytes([len(tables)])
+    for name, segments in tables.items():
+        image += bytes([len(name.encode())]) + name.encode() + struct.pack("<H", len(segments))
+        image += b"".join(struct.pack("<BBH", *segment) for segment in segments)
+    with open("foreign.bin", "wb") as file:
+        file.write(image + struct.pack("<I", zlib.crc32(image)))
 
 
 def duty(segments, temperature):
@@ -66,8 +76,38 @@ def try_curves(curves):
         fan = max(duties)
         assert previous <= fan <= 255
         assert abs(fan - max(exact(points, temperature) for points in curves.values())) <= 1
+        for asked, points in zip(duties, curves.values()):
+            assert abs(asked - exact(points, temperature)) <= 1
         assert list(map(int, rows[temperature].split())) == [temperature, *duties, fan]
         previous = fan
+
+
+def first_fault(tables):
+    for name, segments in tables.items():
+        for temperature in range(256):
+            if duty(segments, temperature) > 255:
+                return f"the duty of {name} goes past 255 at temperature {temperature}"
+            if temperature > 0 and duty(segments, temperature) < duty(segments, temperature - 1):
+                return f"the duty of {name} falls at temperature {temperature}"
+    return None
+
+
+def random_segments():
+    starts = [0, *sorted(random.sample(range(1, 256), random.randint(0, 2)))]
+    bases = sorted(random.choices(range(256), k=len(starts)))
+    return [(start, base, random.choice([0, 1, 100])) for start, base in zip(starts, bases)]
+
+
+# Has decode judge an image that it didn't write, and returns whether that was safe.
+def try_foreign(tables):
+    save(tables)
+    fault = first_fault(tables)
+    expected = (1, f"fanimage: foreign.bin: {fault}\n") if fault else (0, "")
+    for flags in [], ["--duties"]:
+        command = [os.environ["PROGRAM"], "decode", "foreign.bin", *flags]
+        result = subprocess.run(command, capture_output=True, encoding="utf-8")
+        assert (result.returncode, result.stderr) == expected, (tables, flags, result.stderr)
+    return fault is None
 
 
 random.seed(1)
@@ -77,3 +117,11 @@ for _ in range(40):
 
 # The largest image: the most sensors, with the longest names and a point at every temperature.
 try_curves({f"{number:0255}": random_curve(256) for number in range(255)})
+
+verdicts = {try_foreign({name: random_segments() for name in ["cpu", "gpu", "entrée"]}) for _ in range(60)}
+assert verdicts == {True, False}
+
+# The only fault is at the last temperature of the last sensor that an image can hold.
+level = {f"sensor{number}": [(0, 9, 0)] for number in range(254)}
+assert try_foreign({**level, "last": [(0, 9, 0), (255, 9, 0)]})
+assert not try_foreign({**level, "last": [(0, 9, 0), (255, 8, 0)]})
