@@ -99,9 +99,10 @@ proof fn compiled_table_is_sound_at(table: Table, curve: Curve, temperature: u8)
     prove table.segments[next + lead] == segment_from(points, next)
   }
 
-  if next > 0 { prove segment == segment_from(points, next - 1) }
+  // This is the segment that the controller uses at this temperature.
   prove segment.start <= temperature <= table.end_of(next - 1 + lead)
-  prove table.duty_at(temperature) == segment.duty_at(temperature)
+    and table.duty_at(temperature) == segment.duty_at(temperature)
+
   if 0 < next < points.size {
     line_is_followed(
       points[next - 1],

@@ -117,6 +117,7 @@ fn parse_byte(digits: Str) -> u8? { u8.of(try digits.parse_digits(10)) }
 
 // The syntax, as the proofs see it.
 
+// Each line with content spells one curve, in order.
 pub spec fn spells_curves(text: Str, curves: [Curve]) -> Bool {
   lines_spell_curves(text.lines(), curves)
 }
@@ -160,13 +161,13 @@ spec fn spells_point(word: [u8], point: Point) -> Bool {
     and duty.parse_digits(10) == Int(point.duty)
 }
 
+// A line with content comes right after the earlier ones, so it's the next sensor's.
 proof fn next_sensor_line(lines: [Str], index: Size) {
   require index < lines.size, not content_of(lines[index]).is_blank()
 
   spec sensor = with_content(lines[..index]).size
   claim sensor < with_content(lines).size and with_content(lines)[sensor] == lines[index]
 
-  prove lines == lines[..index] + [lines[index]] + lines[index + 1..]
   prove with_content(lines)
     == with_content(lines[..index]) + [lines[index]] + with_content(lines[index + 1..])
 }

@@ -137,7 +137,6 @@ fn read_segments(edit input: Cursor) -> List<Segment> {
   count = input.le16()
   var found = List<Segment>()
   for done in 0..count {
-    invariant found.size == done
     invariant old input.rest == two_bytes(count) + found.flat_map(segment_bytes) + input.rest
     invariant every segments: List<Segment> {
       if segments.size <= 256 and (old input.rest).starts_with(segments_bytes(segments)) {
