@@ -8,6 +8,8 @@
   cold, the fan would slow down as this one got hotter.
 - **What is a step?** A duty is taken to be a byte, from 0 (off) to 255 (full), and a step is 1 of
   those. It isn't a percentage, so a curve that ends at 100 never runs the fan above 39%.
+- **Should `decode` refuse another program's image if two of its tables share a name?** It accepts
+  one, since the spec doesn't say what the controller does then. `compile` never writes one.
 
 ## Rules that must always hold
 1. The fan never slows down because a sensor got hotter, at any temperature from 0 to 255.
@@ -15,12 +17,15 @@
 3. A duty never goes past 255, where a byte would wrap around and stop the fan.
 4. Decoding a written image gives back exactly the segments that were compiled.
 5. No image is written unless it has passed the checks, and a failed build never leaves part of one.
+6. An image is for the curves file that the user named. It has one table for each sensor there,
+   under that sensor's name.
+7. `decode` never succeeds on an image in which any sensor's duty falls or goes past 255.
 
 ## Other rules
-- A sensor's name is what comes before the colon, without the spaces around it. Two sensors can't
-  share one, and upper and lower case differ. A byte-order mark at the start of any line is ignored.
-- Lines end with LF or CR LF. A comment that goes on after a lone CR is refused, since it could hide
-  a sensor's line.
+- A sensor's name is what comes before the colon, without the ASCII spaces around it. Two sensors
+  can't share one, and upper and lower case differ.
+- A byte-order mark at the start of any line is ignored.
+- A comment that goes on after a lone CR is refused, since it could hide a sensor's line.
 - A file with no curves is refused. Only the first mistake in a file is reported.
 - Each point starts a segment, even if it's in line with its neighbors.
 - `compile` replaces an existing image, but refuses to replace the curves file itself.
