@@ -75,3 +75,17 @@ test "a comment can't hide the lines after a lone carriage return" {
   expect mistake_in("cpu: 30=40\n#\rgpu: 0=255\n") == "2: {problem}"
   expect parse("cpu: 30=40 # loud{each("\r", "\r\n", "\r\r\n")}") == [curve_of([(30, 40)])]
 }
+
+test "a comment can't hide a sensor after any other kind of line end" {
+  (end, words) = each(
+    ("\u{b}", "a vertical tab"),
+    ("\u{c}", "a form feed"),
+    ("\u{85}", "a next-line mark (U+0085)"),
+    ("\u{2028}", "a line separator (U+2028)"),
+    ("\u{2029}", "a paragraph separator (U+2029)"),
+    ("\u{feff}", "a byte-order mark"),
+  )
+  expect mistake_in("cpu: 30=40 # loud{end}gpu: 0=255\n")
+    == "1: a comment runs past {words}, but lines have to end with LF or CR LF"
+  expect parse("cpu: 30=40 # loud{end}\r\n") == [curve_of([(30, 40)])]
+}
