@@ -137,8 +137,12 @@ spec fn with_content(lines: [Str]) -> [Str] {
 
 spec fn content_of(line: Str) -> Str { line.trim_prefix("\u{feff}").cut('#').0 }
 
+// A line may have ended at any of Unicode's line breaks, or where another file began.
 spec fn hides_a_line(line: Str) -> Bool {
-  line.trim_prefix("\u{feff}").cut('#').1 is some(comment) and comment.trim_end().has('\r')
+  comment = line.trim_prefix("\u{feff}").cut('#').1 else return false
+  any end in ["\u{b}", "\u{c}", "\r", "\u{85}", "\u{2028}", "\u{2029}", "\u{feff}"] {
+    comment.cut_text(end).1 is some(rest) and not rest.is_blank()
+  }
 }
 
 spec fn has_distinct_names(curves: [Curve]) -> Bool {

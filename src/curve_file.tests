@@ -89,3 +89,38 @@ test "a comment can't hide a sensor after any other kind of line end" {
     == "1: a comment runs past {words}, but lines have to end with LF or CR LF"
   expect parse("cpu: 30=40 # loud{end}\r\n") == [curve_of([(30, 40)])]
 }
+
+// However a line was ended, by a program or by joining two files.
+table Ending | text: Str {
+  lf         | "\n"
+  cr_lf      | "\r\n"
+  cr         | "\r"
+  vt         | "\u{b}"
+  ff         | "\u{c}"
+  nel        | "\u{85}"
+  ls         | "\u{2028}"
+  ps         | "\u{2029}"
+  next_file  | "\u{feff}"
+}
+
+data DrawnLine { has_sensor: Bool, has_comment: Bool, ending: Ending }
+
+test "however its lines end, a file gives all its sensors or is refused" (lines: [DrawnLine; 3]) {
+  var text = "", names = List<Text>()
+  for number, line in lines {
+    if line.has_sensor {
+      names.push("s{number}")
+      text.add("s{number}: 0=9")
+    }
+
+    if line.has_comment { text.add(" # remark") }
+    text.add(line.ending.text)
+  }
+
+  curves = parse(text) catch _ {
+    expect lines.any(line => line.ending is not :lf | :cr_lf)
+    return
+  }
+
+  expect curves.size == names.size
+}
