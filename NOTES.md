@@ -25,7 +25,8 @@
 - A sensor's name is what comes before the colon, without the ASCII spaces around it. Two sensors
   can't share one, and upper and lower case differ.
 - A byte-order mark at the start of any line is ignored.
-- A comment that goes on after a lone CR is refused, since it could hide a sensor's line.
+- A comment that goes on after a lone CR, any other Unicode line break or a byte-order mark is
+  refused, since it could hide a sensor's line.
 - A file with no curves is refused. Only the first mistake in a file is reported.
 - Each point starts a segment, even if it's in line with its neighbors.
 - `compile` replaces an existing image, but refuses to replace the curves file itself.

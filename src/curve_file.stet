@@ -8,10 +8,21 @@ import ./image { max_sensors }
 // Any line may start with one, if files from a Windows editor were joined.
 const byte_order_mark = "\u{feff}"
 
+// What may have been meant to end a line, though only LF and CR LF do.
+pub table FalseEnd    | mark: Str       | description: Str {
+  vertical_tab        | "\u{b}"         | "a vertical tab"
+  form_feed           | "\u{c}"         | "a form feed"
+  carriage_return     | "\r"            | "a carriage return"
+  next_line           | "\u{85}"        | "a next-line mark (U+0085)"
+  line_separator      | "\u{2028}"      | "a line separator (U+2028)"
+  paragraph_separator | "\u{2029}"      | "a paragraph separator (U+2029)"
+  next_file           | byte_order_mark | "a byte-order mark"
+}
+
 pub data Mistake { line_number: Int, problem: Problem }
 
 pub type Problem =
-  | lone_return
+  | runs_past(FalseEnd)
   | no_colon
   | bad_name
   | repeated_name(Text)
@@ -23,7 +34,8 @@ pub type Problem =
 
 pub fn Problem.message(self) -> Text {
   match self {
-    :lone_return => "a comment runs past a carriage return, but lines have to end with LF or CR LF"
+    :runs_past(end) =>
+      "a comment runs past {end.description}, but lines have to end with LF or CR LF"
     :no_colon => "expected a sensor and its points, as in cpu: 30=40 80=255"
     :bad_name => "a sensor's name takes 1 to 255 bytes"
     :repeated_name(name) => "{name} already has a curve"
@@ -59,9 +71,9 @@ pub fn parse(text: Str) -> List<Curve> fails Mistake {
     line_number = index + 1
     (content, comment) = line.trim_prefix(byte_order_mark).cut('#')
 
-    // An editor shows what follows a carriage return as a new line, which may hold a curve.
-    if comment is some(remark) and remark.trim_end().has('\r') {
-      fail Mistake { line_number, problem: :lone_return }
+    // What follows a false end may be a sensor's line, which the comment would swallow.
+    if comment is some(remark) and false_end_in(remark) is some(end) {
+      fail Mistake { line_number, problem: :runs_past(end) }
     }
 
     if content.is_blank() { continue }
@@ -76,6 +88,13 @@ pub fn parse(text: Str) -> List<Curve> fails Mistake {
   }
 
   curves
+}
+
+// One that has only blanks after it hides nothing.
+fn false_end_in(comment: Str) -> FalseEnd? {
+  FalseEnd.all.first_where(
+    end => comment.cut_text(end.mark).1 is some(rest) and not rest.is_blank()
+  )
 }
 
 fn parse_curve(line: Str) -> Curve fails Problem {
