@@ -124,3 +124,25 @@ test "however its lines end, a file gives all its sensors or is refused" (lines:
 
   expect curves.size == names.size
 }
+
+test "a name can't hold a character that doesn't show" {
+  (line, code) = each(
+    ("\u{feff}\u{feff}cpu: 0=1", "FEFF"),
+    ("  \u{feff}cpu: 0=1", "FEFF"),
+    ("cpu\u{a0}: 0=1", "00A0"),
+    ("c\u{200b}pu: 0=1", "200B"),
+    ("\u{200e}cpu: 0=1", "200E"),
+    ("cpu\u{e0001}: 0=1", "E0001"),
+    ("\u{3164}: 0=1", "3164"),
+    ("cpu\u{0}: 0=1", "0000"),
+    ("drive 30=40\rgpu: 0=255", "000D"),
+    ("Case fan\u{2028}gpu: 0=255", "2028"),
+  )
+  expect mistake_in("cpu: 0=9\n{line}")
+    == "2: a sensor's name holds U+{code}, which isn't a visible character or a plain space"
+}
+
+test "a name may be in any script, with spaces and punctuation" {
+  name = each("entrée", "entre\u{301}e", "風扇 1", "ЦП", "पंखा", "M.2 (rear) °C", "a=b\\c")
+  expect parse("{name}: 0=9")[0].name == name
+}
