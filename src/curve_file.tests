@@ -122,7 +122,7 @@ test "however its lines end, a file gives all its sensors or is refused" (lines:
     return
   }
 
-  expect curves.size == names.size
+  expect curves.map(curve => "{curve.name}") == names
 }
 
 test "a name can't hold a character that doesn't show" {
