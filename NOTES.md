@@ -23,7 +23,8 @@
 
 ## Other rules
 - A sensor's name is what comes before the colon, without the ASCII spaces around it. Two sensors
-  can't share one, and upper and lower case differ.
+  can't share one, and upper and lower case differ. It may hold only visible characters and plain
+  spaces.
 - A byte-order mark at the start of any line is ignored.
 - A comment that goes on after a lone CR, any other Unicode line break or a byte-order mark is
   refused, since it could hide a sensor's line.

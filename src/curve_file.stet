@@ -4,6 +4,7 @@
 import ./controller { Name }
 import ./curves { Curve, Point }
 import ./image { max_sensors }
+import ./names
 
 // Any line may start with one, if files from a Windows editor were joined.
 const byte_order_mark = "\u{feff}"
@@ -25,6 +26,7 @@ pub type Problem =
   | runs_past(FalseEnd)
   | no_colon
   | bad_name
+  | hidden_in_name(Char)
   | repeated_name(Text)
   | too_many_sensors
   | no_points
@@ -38,6 +40,8 @@ pub fn Problem.message(self) -> Text {
       "a comment runs past {end.description}, but lines have to end with LF or CR LF"
     :no_colon => "expected a sensor and its points, as in cpu: 30=40 80=255"
     :bad_name => "a sensor's name takes 1 to 255 bytes"
+    :hidden_in_name(char) =>
+      "a sensor's name holds {code_of(char)}, which isn't a visible character or a plain space"
     :repeated_name(name) => "{name} already has a curve"
     :too_many_sensors => "an image holds at most {max_sensors} sensors"
     :no_points => "a curve needs at least one point"
@@ -50,6 +54,8 @@ pub fn Problem.message(self) -> Text {
 }
 
 fn written(point: Point) -> Text { "{point.temperature}={point.duty}" }
+
+fn code_of(char: Char) -> Text { "U+{Int(char).hex(4).upper_ascii()}" }
 
 pub fn parse(text: Str) -> List<Curve> fails Mistake {
   // No sensor's line is skipped or misread, and every file that keeps to the syntax is accepted.
@@ -105,6 +111,7 @@ fn parse_curve(line: Str) -> Curve fails Problem {
 
   (label, some(rest)) = line.cut(':') else fail Problem.no_colon
   name = Name.of(label.trim()) else fail Problem.bad_name
+  if names.first_hidden(name) is some(char) { fail Problem.hidden_in_name(char) }
 
   var points = List<Point>()
   spec words = rest.word_list()
