@@ -59,3 +59,21 @@ test "a name from someone else's image can't add rows or control the terminal" {
   expect list_segments(tables).lines().size == 2 and list_duties(tables).lines().size == 257
   expect not (list_segments(tables) + list_duties(tables)).contains("\u{1b}")
 }
+
+test "a name that would pass for another is quoted, with what's hidden spelled out" {
+  (name, shown) = each(
+    ("cpu\u{200e}", `"cpu\u{200e}"`),
+    ("c\u{200b}pu", `"c\u{200b}pu"`),
+    ("\u{feff}cpu", `"\u{feff}cpu"`),
+    ("cpu\n", `"cpu\u{a}"`),
+    ("cpu ", `"cpu "`),
+    (" cpu", `" cpu"`),
+    ("cpu  gpu", `"cpu  gpu"`),
+    (`"cpu\"`, `"\u{22}cpu\u{5c}\u{22}"`),
+    ("drive bay", "drive bay"),
+    (`3.5" entrée\1`, `3.5" entrée\1`),
+  )
+  tables = [Table { ..table_of([(0, 0, 0)]), name }]
+  expect list_segments(tables).lines()[1].starts_with("{shown}  ")
+  expect list_duties(tables).lines()[0] == "temperature  {shown}  fan"
+}
