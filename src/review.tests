@@ -1,4 +1,4 @@
-import ./controller { Segment }
+import ./controller { Name, Segment }
 import ./helpers { table_from_any, table_of }
 
 // README.md's formula, with none of the program's code.
@@ -76,4 +76,37 @@ test "a name that would pass for another is quoted, with what's hidden spelled o
   tables = [Table { ..table_of([(0, 0, 0)]), name }]
   expect list_segments(tables).lines()[1].starts_with("{shown}  ")
   expect list_duties(tables).lines()[0] == "temperature  {shown}  fan"
+}
+
+// The name that a person would take a cell for. They can't see padding or hidden characters.
+fn read_back(cell: Str) -> Text {
+  var seen = ""
+  for char in cell.chars {
+    if unicode.is_printable(char) and not unicode.is_default_ignorable(char) {
+      seen.push_char(char)
+    }
+  }
+
+  // Outside quotes, two spaces end a column.
+  quoted = seen.trim().strip_prefix("\"") else return seen.trim().cut_text("  ").0
+  pieces = quoted.cut('"').0.split_text(`\u{`).list()
+  var name = copy pieces[0]
+  for piece in pieces[1..] {
+    (digits, rest) = piece.cut('}')
+    code = digits.parse_digits(16) else panic("an escape holds a number")
+    name.push_char(Char.of(u32(code)) else panic("the number is a character's"))
+    name.add(rest else "")
+  }
+
+  name
+}
+
+test "any name can be read back from either listing" (drawn: Name) {
+  edge = each("", " ", "\"", `\u{61}`, "\t", "\u{a0}", "\u{200e}", "\u{e0001}")
+  middle = drawn.first_bytes(200)
+  name = each("{edge}{middle}", "{middle}{edge}", "{middle}{edge}{edge}z")
+  tables = [Table { ..table_of([(0, 0, 0)]), name }]
+  row = list_segments(tables).lines()[1].trim_suffix("0  255     0  0x0000  0.000        0")
+  heading = list_duties(tables).lines()[0].trim_prefix("temperature").trim_suffix("fan")
+  expect read_back(row) == name and read_back(heading) == name
 }
