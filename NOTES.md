@@ -25,6 +25,8 @@
 - A sensor's name is what comes before the colon, without the ASCII spaces around it. Two sensors
   can't share one, and upper and lower case differ. It may hold only visible characters and plain
   spaces.
+- In a listing or a message, a name that could pass for another is put in quotes, with each hidden
+  character, quote and backslash written as its code: `"cpu\u{200b}"`.
 - A byte-order mark at the start of any line is ignored.
 - A comment that goes on after a lone CR, any other Unicode line break or a byte-order mark is
   refused, since it could hide a sensor's line.

@@ -4,6 +4,7 @@ import ./controller { Table }
 import ./curves { Curve }
 import ./guarantees { are_sound, follows, is_safe }
 import ./image
+import ./names { shown }
 
 // Only `approve` makes one, and `save` takes nothing else.
 pub sealed Checked
@@ -20,12 +21,12 @@ pub data Place { sensor: Text, temperature: u8 }
 
 pub fn Rejection.message(self) -> Text {
   match self {
-    :falls(at) => "the duty of {at.sensor} falls at temperature {at.temperature}"
-    :too_high(at) => "the duty of {at.sensor} goes past 255 at temperature {at.temperature}"
+    :falls(at) => "the duty of {shown(at.sensor)} falls at temperature {at.temperature}"
+    :too_high(at) => "the duty of {shown(at.sensor)} goes past 255 at temperature {at.temperature}"
     :strays(at) =>
-      "the duty of {at.sensor} is over a step from its curve at temperature {at.temperature}"
+      "the duty of {shown(at.sensor)} is over a step from its curve at temperature {at.temperature}"
     :wrong_sensors => "there isn't one table for each curve"
-    :wrong_name(expected, found) => "the table for {expected} is named {found}"
+    :wrong_name(expected, found) => "the table for {shown(expected)} is named {shown(found)}"
     :decodes_differently => "the image doesn't decode to the segments that were compiled"
   }
 }

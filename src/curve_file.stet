@@ -4,7 +4,7 @@
 import ./controller { Name }
 import ./curves { Curve, Point }
 import ./image { max_sensors }
-import ./names
+import ./names { first_hidden, shown }
 
 // Any line may start with one, if files from a Windows editor were joined.
 const byte_order_mark = "\u{feff}"
@@ -42,11 +42,11 @@ pub fn Problem.message(self) -> Text {
     :bad_name => "a sensor's name takes 1 to 255 bytes"
     :hidden_in_name(char) =>
       "a sensor's name holds {code_of(char)}, which isn't a visible character or a plain space"
-    :repeated_name(name) => "{name} already has a curve"
+    :repeated_name(name) => "{shown(name)} already has a curve"
     :too_many_sensors => "an image holds at most {max_sensors} sensors"
     :no_points => "a curve needs at least one point"
     :bad_point(word) =>
-      "expected temperature=duty, both whole numbers from 0 to 255, but found {word}"
+      "expected temperature=duty, both whole numbers from 0 to 255, but found {shown(word)}"
     :out_of_order(before, after) =>
       "temperatures have to rise, but {written(after)} comes after {written(before)}"
     :falling(before, after) => "the duty falls from {written(before)} to {written(after)}"
@@ -111,7 +111,7 @@ fn parse_curve(line: Str) -> Curve fails Problem {
 
   (label, some(rest)) = line.cut(':') else fail Problem.no_colon
   name = Name.of(label.trim()) else fail Problem.bad_name
-  if names.first_hidden(name) is some(char) { fail Problem.hidden_in_name(char) }
+  if first_hidden(name) is some(char) { fail Problem.hidden_in_name(char) }
 
   var points = List<Point>()
   spec words = rest.word_list()

@@ -146,3 +146,7 @@ test "a name may be in any script, with spaces and punctuation" {
   name = each("entrée", "entre\u{301}e", "風扇 1", "ЦП", "पंखा", "M.2 (rear) °C", "a=b\\c")
   expect parse("{name}: 0=9")[0].name == name
 }
+
+test "a point that only looks right is shown with what's hidden in it" {
+  expect mistake_in("cpu: 30=40\u{200b}").ends_with(`but found "30=40\u{200b}"`)
+}

@@ -149,6 +149,6 @@ test "decode reports only the first fault, and a name can't control the terminal
   with_tool(() => {
     write_file("a.bin", image.encode([first, table_of([(0, 9, 0), (60, 8, 0)])]))
     expect run_command("decode a.bin").stderr
-      == "fanimage: a.bin: the duty of a\\x0a\\x1b[2J falls at temperature 70\n"
+      == `fanimage: a.bin: the duty of "a\u{a}\u{1b}[2J" falls at temperature 70` + "\n"
   })
 }

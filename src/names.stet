@@ -1,10 +1,34 @@
-// The names that a person can read back from the screen.
+// Keeps what a person reads as a sensor's name the same as what the controller is given.
 import unicode
 import ./controller { Name }
 
 pub type VisibleName = Name where first_hidden(it) is none
 
 pub fn first_hidden(name: Str) -> Char? { name.char_list().first_where(char => is_hidden(char)) }
+
+// Text that could pass for something else is put in quotes, with its hidden characters spelled out.
+pub fn shown(text: Str) -> Text {
+  if is_plain(text) { return text }
+
+  var quoted = "\""
+  for char in text.chars {
+    if is_hidden(char) or char is '"' | '\\' {
+      quoted.add("\\u\{{Int(char).hex(1)}\}")
+    } else {
+      quoted.push_char(char)
+    }
+  }
+
+  quoted + "\""
+}
+
+// In a listing, a space at either end looks like padding, and two together look like a new column.
+fn is_plain(text: Str) -> Bool {
+  first_hidden(text) is none
+    and text.trim() == text
+    and not text.contains("  ")
+    and not text.starts_with("\"")
+}
 
 // Whether it shows as nothing, as a line break, or as a space that isn't the plain one.
 fn is_hidden(char: Char) -> Bool {

@@ -1,6 +1,7 @@
 // Lays out an image's tables for a person to read.
 import unicode
 import ./controller { Table, fan_duty }
+import ./names
 
 pub fn list_segments(tables: [Table]) -> Text {
   var rows: List<List<Text>> = [["sensor", "from", "to", "base", "Q8.8", "slope", "reaches"]]
@@ -8,7 +9,7 @@ pub fn list_segments(tables: [Table]) -> Text {
     for index, segment in table.segments {
       end = table.end_of(index)
       rows.push([
-        table.name,
+        names.shown(table.name),
         "{segment.start}",
         "{end}",
         "{segment.base}",
@@ -27,7 +28,7 @@ pub fn list_duties(tables: [Table]) -> Text {
   require tables.size > 0
 
   var heading: List<Text> = ["temperature"]
-  for table in tables { heading.push(table.name) }
+  for table in tables { heading.push(names.shown(table.name)) }
   heading.push("fan")
 
   var rows: List<List<Text>> = [heading]
