@@ -125,3 +125,17 @@ assert verdicts == {True, False}
 level = {f"sensor{number}": [(0, 9, 0)] for number in range(254)}
 assert try_foreign({**level, "last": [(0, 9, 0), (255, 9, 0)]})
 assert not try_foreign({**level, "last": [(0, 9, 0), (255, 8, 0)]})
+
+# A reviewer who stops reading, as head does, is still told of a fault. This listing is 19 MB.
+full = {f"{number:0255}": [(start, 9, 0) for start in range(256)] for number in range(254)}
+for last, expected in [
+    ([(0, 9, 0), (60, 8, 0)], (1, b"fanimage: foreign.bin: the duty of last falls at temperature 60\n")),
+    ([(0, 9, 0)], (141, b"")),
+]:
+    save({**full, "last": last})
+    command = [os.environ["PROGRAM"], "decode", "foreign.bin"]
+    with subprocess.Popen(command, stdout=subprocess.PIPE, stderr=subprocess.PIPE) as decode:
+        assert decode.stdout.readline().startswith(b"sensor")
+        decode.stdout.close()
+        message = decode.stderr.read()
+        assert (decode.wait(), message) == expected, (decode.returncode, message)
