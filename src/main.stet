@@ -142,6 +142,9 @@ fn decode_file(file: cli.File, options: Decode) fails Failure {
     any io.read(path, _) returned bytes { path == file.path() and not is_safe_image(bytes) }
   }
 
+  // An unsafe image is always reported as such, whatever becomes of its listing.
+  claim every io.read(_, _) returned bytes { is_safe_image(bytes) or fails :refused(_) }
+
   bytes = io.read(file.path()) catch e { fail Failure.cannot_start("{e}") }
   tables = image.decode(bytes) catch damage {
     fail Failure.refused("{file.text()}: {damage.message}")
