@@ -7,6 +7,7 @@ import io
 import system
 import ./checker { Checked }
 import ./compiler
+import ./controller { Table }
 import ./curve_file
 import ./curves { Curve }
 import ./guarantees { are_sound, is_safe }
@@ -56,8 +57,8 @@ Options is cli.Cli { command as "COMMAND" }
 Compile is cli.Cli { out as "-o --out IMAGE" }
 Decode is cli.Cli
 
-// Each case holds the message for the user.
-type Failure = refused(Text) | cannot_start(Text) | write_failed(Text)
+// A Text is the message for the user.
+type Failure = refused(Text) | cannot_start(Text) | write_failed(Text) | pipe_closed
 
 // Whether the bytes decode to the tables that were compiled from the very text that the file gave,
 // and those are sound.
@@ -151,11 +152,21 @@ fn decode_file(file: cli.File, options: Decode) fails Failure {
   }
 
   listing = if options.duties { review.list_duties(tables) } else { review.list_segments(tables) }
-  io.with_stdout(print => print(listing)) catch e {
+
+  // Unlike a print, this doesn't end the program when the pipe is closed.
+  io.write_stdout(listing) catch e {
+    refuse_if_unsafe(file, tables)
+    if e.reason is :closed { fail Failure.pipe_closed }
     fail Failure.write_failed("the output is incomplete: {e}")
   }
 
-  // Another program may have written the image. This comes last, so that its fault can be seen.
+  refuse_if_unsafe(file, tables)
+}
+
+// Another program may have written the image. This follows the listing, so that the fault is seen.
+fn refuse_if_unsafe(file: cli.File, tables: [Table]) fails Failure {
+  claim if (every table in tables { is_safe(table) }) { succeeds } else { fails :refused(_) }
+
   for table in tables {
     checker.check_duties(table) catch rejection {
       fail Failure.refused("{file.text()}: {rejection.message()}")
@@ -187,6 +198,7 @@ fn main() -> u8 {
       :refused(message) => report_error(1, message)
       :cannot_start(message) => report_error(2, message)
       :write_failed(message) => report_error(3, message)
+      :pipe_closed => 141
     }
   }
 

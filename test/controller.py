@@ -139,3 +139,11 @@ for last, expected in [
         decode.stdout.close()
         message = decode.stderr.read()
         assert (decode.wait(), message) == expected, (decode.returncode, message)
+
+# Nor does a full disk hide a fault.
+if os.access("/dev/full", os.W_OK):
+    save({"cpu": [(0, 9, 0), (60, 8, 0)]})
+    with open("/dev/full", "wb") as disk:
+        result = subprocess.run(command, stdout=disk, stderr=subprocess.PIPE)
+    assert result.returncode == 1
+    assert result.stderr == b"fanimage: foreign.bin: the duty of cpu falls at temperature 60\n"
