@@ -147,3 +147,14 @@ if os.access("/dev/full", os.W_OK):
         result = subprocess.run(command, stdout=disk, stderr=subprocess.PIPE)
     assert result.returncode == 1
     assert result.stderr == b"fanimage: foreign.bin: the duty of cpu falls at temperature 60\n"
+
+# decode stops reading what can't be an image, such as a whole disk or a device that never ends.
+command = [os.environ["PROGRAM"], "decode", "/dev/stdin"]
+with subprocess.Popen(command, stdin=subprocess.PIPE, stderr=subprocess.PIPE, bufsize=0) as decode:
+    try:
+        for _ in range(64):
+            decode.stdin.write(bytes(1 << 20))
+        raise AssertionError("decode read 64 MB")
+    except BrokenPipeError:
+        assert decode.stderr.read() == b"fanimage: /dev/stdin: it's larger than any fan controller image\n"
+        assert decode.wait() == 1
