@@ -9,6 +9,10 @@ const checksum_size = 4
 // The count of sensors is stored in one byte.
 pub const max_sensors = 255
 
+// The longest name and the most segments, each after its count.
+const max_table_size = 1 + 255 + 2 + 256 * 4
+pub const max_size = magic.size + 1 + max_sensors * max_table_size + checksum_size
+
 pub table Damage | message: Str {
   not_an_image   | "it isn't a fan controller image"
   bad_checksum   | "its checksum is wrong, so it's damaged or cut short"
@@ -168,6 +172,29 @@ pub proof fn decoding_undoes_encoding(tables: List<Table>) {
   require 1 <= tables.size <= max_sensors
 
   claim decode(encode(tables)) == tables
+}
+
+pub proof fn no_image_is_larger(bytes: [u8], tables: [Table]) {
+  require is_image_of(bytes, tables)
+
+  claim bytes.size <= max_size
+
+  size_of_tables(tables)
+}
+
+proof fn size_of_tables(tables: [Table]) {
+  claim tables.flat_map(table_bytes).size <= tables.size * max_table_size
+
+  if tables.size > 0 {
+    size_of_segments(tables[0].segments)
+    size_of_tables(tables[1..])
+  }
+}
+
+proof fn size_of_segments(segments: [Segment]) {
+  claim segments.flat_map(segment_bytes).size == segments.size * 4
+
+  if segments.size > 0 { size_of_segments(segments[1..]) }
 }
 
 // The format, as the proofs see it.

@@ -146,6 +146,9 @@ fn decode_file(file: cli.File, options: Decode) fails Failure {
   // An unsafe image is always reported as such, whatever becomes of its listing.
   claim every io.read(_, _) returned bytes { is_safe_image(bytes) or fails :refused(_) }
 
+  // It reads as much as an image can hold, and no more.
+  claim before io.read(_, max_bytes) { max_bytes == image.max_size }
+
   bytes = io.read(file.path()) catch e { fail Failure.cannot_start("{e}") }
   tables = image.decode(bytes) catch damage {
     fail Failure.refused("{file.text()}: {damage.message}")
