@@ -140,7 +140,8 @@ fn decode_file(file: cli.File, options: Decode) fails Failure {
 
   // A safe image is never refused.
   claim if fails :refused(_) {
-    any io.read(path, _) returned bytes { path == file.path() and not is_safe_image(bytes) }
+    (any io.read(path, _) returned bytes { path == file.path() and not is_safe_image(bytes) })
+      or any io.read(path, _) failed e { path == file.path() and e.reason is :too_large }
   }
 
   // An unsafe image is always reported as such, whatever becomes of its listing.
@@ -149,7 +150,11 @@ fn decode_file(file: cli.File, options: Decode) fails Failure {
   // It reads as much as an image can hold, and no more.
   claim before io.read(_, max_bytes) { max_bytes == image.max_size }
 
-  bytes = io.read(file.path()) catch e { fail Failure.cannot_start("{e}") }
+  bytes = io.read(file.path(), image.max_size) catch e {
+    if e.reason is not :too_large { fail Failure.cannot_start("{e}") }
+    fail Failure.refused("{file.text()}: it's larger than any fan controller image")
+  }
+
   tables = image.decode(bytes) catch damage {
     fail Failure.refused("{file.text()}: {damage.message}")
   }

@@ -106,6 +106,16 @@ test "decode refuses what isn't a whole image" with scenarios {
   })
 }
 
+test "decode looks into a file as large as the largest image, and no larger" with scenarios {
+  with_tool(() => {
+    write_file("a.bin", List.filled(326_919, u8(0)))
+    write_file("b.bin", List.filled(326_920, u8(0)))
+    expect run_command("decode a.bin") == failure(1, "a.bin: it isn't a fan controller image")
+    expect run_command("decode b.bin")
+      == failure(1, "b.bin: it's larger than any fan controller image")
+  })
+}
+
 test "decode shows an unsafe image, and then reports its fault" with scenarios {
   falling = [table_of([(0, 9, 0), (60, 8, 0)])]
   wrapping = [table_of([(0, 200, 256)])]
