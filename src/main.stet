@@ -82,15 +82,22 @@ fn build_image(curves: [Curve]) -> Checked<List<u8>> fails checker.Rejection {
   checker.approve(curves, tables, image.encode(tables))
 }
 
+spec fn has_found_bad_curves(source: cli.File) -> Bool {
+  any io.read_text(path, _) returned text {
+    path == source.path() and not (curve_file.parse(text) returns curves and curves.size > 0)
+  }
+}
+
 fn compile_file(source: cli.File, out: cli.File) fails Failure {
   claim succeeds == (io.save returned _)
   claim io.save.calls.size <= 1
 
   // Curves that can be parsed are never refused.
-  claim if fails :refused(_) {
-    any io.read_text(path, _) returned text {
-      path == source.path() and not (curve_file.parse(text) returns curves and curves.size > 0)
-    }
+  claim if fails :refused(_) { has_found_bad_curves(source) }
+
+  // Nor are they for the size of their file.
+  claim before io.read_text(path, max_bytes) {
+    path == source.path() and max_bytes == system.no_limit
   }
 
   text = io.read_text(source.path()) catch e { fail Failure.cannot_start("{e}") }
@@ -132,6 +139,12 @@ spec fn has_listed_safe_image(file: cli.File, options: Decode) -> Bool {
   }
 }
 
+// A file that's too large isn't an image, by `image.no_image_is_larger`.
+spec fn has_found_bad_image(file: cli.File) -> Bool {
+  (any io.read(path, _) returned bytes { path == file.path() and not is_safe_image(bytes) })
+    or any io.read(path, _) failed e { path == file.path() and e.reason is :too_large }
+}
+
 fn decode_file(file: cli.File, options: Decode) fails Failure {
   claim if succeeds { has_listed_safe_image(file, options) }
 
@@ -139,16 +152,13 @@ fn decode_file(file: cli.File, options: Decode) fails Failure {
   claim image.decode returned _ or io.printed() == []
 
   // A safe image is never refused.
-  claim if fails :refused(_) {
-    (any io.read(path, _) returned bytes { path == file.path() and not is_safe_image(bytes) })
-      or any io.read(path, _) failed e { path == file.path() and e.reason is :too_large }
-  }
+  claim if fails :refused(_) { has_found_bad_image(file) }
 
   // An unsafe image is always reported as such, whatever becomes of its listing.
   claim every io.read(_, _) returned bytes { is_safe_image(bytes) or fails :refused(_) }
 
   // It reads as much as an image can hold, and no more.
-  claim before io.read(_, max_bytes) { max_bytes == image.max_size }
+  claim before io.read(path, max_bytes) { path == file.path() and max_bytes == image.max_size }
 
   bytes = io.read(file.path(), image.max_size) catch e {
     if e.reason is not :too_large { fail Failure.cannot_start("{e}") }
@@ -198,6 +208,21 @@ fn main() -> u8 {
         :decode(file, decode) => has_listed_safe_image(file, decode)
       }
     }
+  }
+
+  // Any other code has its own cause, so good input only fails if a call to the system does.
+  claim cli.read failed _ or match result {
+    0 => true
+    1 => any cli.read<Options>(_, _, _, _, _) returned options {
+      match options.command {
+        :compile(source, _) => has_found_bad_curves(source)
+        :decode(file, _) => has_found_bad_image(file)
+      }
+    }
+    2 => io.read_text failed _ or io.read failed _ or io.is_same_file returned true
+    3 => io.is_same_file failed _ or io.save failed _ or io.write_stdout failed _
+    141 => any io.write_stdout(_) failed e { e.reason is :closed }
+    else => false
   }
 
   options = cli.read<Options>("fanimage") catch e { return cli.report(e) }
