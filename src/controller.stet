@@ -63,3 +63,30 @@ pub fn fan_duty(tables: [Table], readings: [u8]) -> Int {
 
   highest
 }
+
+// The decoder is proved to accept every Table, so the type mustn't ask for more than README.md
+// does.
+pub proof fn rising_segments_make_a_table(name: Text, segments: List<Segment>) {
+  require 1 <= name.size <= 255, 1 <= segments.size <= 256
+  require segments[0].start == 0, start_in_turn(segments)
+
+  claim any table: Table { table.name == name and table.segments == segments }
+
+  starts_are_in_order(segments, segments.size)
+  spec made = Table { name, segments }
+  prove made.name == name and made.segments == segments
+}
+
+spec fn start_in_turn(segments: [Segment]) -> Bool {
+  every next in 1..segments.size { segments[next - 1].start < segments[next].start }
+}
+
+proof fn starts_are_in_order(segments: [Segment], count: Size) {
+  require start_in_turn(segments), count <= segments.size
+
+  claim every later in 0..count {
+    every earlier in 0..later { segments[earlier].start < segments[later].start }
+  }
+
+  if count > 0 { starts_are_in_order(segments, count - 1) }
+}

@@ -151,7 +151,7 @@ pub spec fn spells_curves(text: Str, curves: [Curve]) -> Bool {
 spec fn lines_spell_curves(lines: [Str], curves: [Curve]) -> Bool {
   sensor_lines = with_content(lines)
   curves.size == sensor_lines.size
-    and curves.size <= max_sensors
+    and curves.size <= 255
     and (every sensor, curve in curves { spells_curve(content_of(sensor_lines[sensor]), curve) })
     and has_distinct_names(curves)
     and every line in lines { not hides_a_line(line) }

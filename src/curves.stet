@@ -1,5 +1,5 @@
 // A sensor's fan curve, as its builder meant it: straight lines between points, with no rounding.
-import ./names { VisibleName }
+import ./names { VisibleName, first_hidden }
 
 pub data Point { temperature: u8, duty: u8 }
 
@@ -55,4 +55,30 @@ pub fn Curve.duty_at(self, temperature: u8) -> ExactDuty {
     numerator: from.duty * run + rise * (temperature - from.temperature),
     denominator: run,
   }
+}
+
+// The parser is proved to accept every Curve, so the type mustn't ask for more than README.md does.
+pub proof fn rising_points_make_a_curve(name: Text, points: List<Point>) {
+  require 1 <= name.size <= 255, first_hidden(name) is none, points.size > 0, rise_in_turn(points)
+
+  claim any curve: Curve { curve.name == name and curve.points == points }
+
+  points_are_in_order(points, points.size)
+  spec made = Curve { name, points }
+  prove made.name == name and made.points == points
+}
+
+spec fn rise_in_turn(points: [Point]) -> Bool {
+  every next in 1..points.size {
+    points[next - 1].temperature < points[next].temperature
+      and points[next - 1].duty <= points[next].duty
+  }
+}
+
+proof fn points_are_in_order(points: [Point], count: Size) {
+  require rise_in_turn(points), count <= points.size
+
+  claim is_in_order(points[..count])
+
+  if count > 0 { points_are_in_order(points, count - 1) }
 }

@@ -197,18 +197,18 @@ proof fn size_of_segments(segments: [Segment]) {
   if segments.size > 0 { size_of_segments(segments[1..]) }
 }
 
-// The format, as the proofs see it.
+// The format, as the proofs see it. It shares no constant with the code that it judges.
 
 pub spec fn is_image_of(bytes: [u8], tables: [Table]) -> Bool {
-  end = bytes.size - checksum_size
-  end >= magic.size
-    and bytes.starts_with(magic)
-    and is_body_of(bytes[magic.size..end], tables)
+  end = bytes.size - 4
+  end >= 4
+    and bytes.starts_with("FAN1")
+    and is_body_of(bytes[4..end], tables)
     and bytes.le32(end) == crc.crc32_of(0, bytes[..end])
 }
 
 spec fn is_body_of(body: [u8], tables: [Table]) -> Bool {
-  1 <= tables.size <= max_sensors and body == [u8(tables.size)] + tables.flat_map(table_bytes)
+  1 <= tables.size <= 255 and body == [u8(tables.size)] + tables.flat_map(table_bytes)
 }
 
 spec fn table_bytes(table: Table) -> List<u8> {
