@@ -5,6 +5,8 @@ import ./guarantees { is_sound, is_within_one_step }
 
 // Each point starts a segment, so a slope's rounding error never carries past the next point.
 pub fn compile(curve: Curve) -> Table {
+  claim never panics
+  claim terminates
   claim is_sound(result, curve) by {
     prove every temperature: u8 { is_sound_at(result, curve, temperature) } by {
       compiled_table_is_sound_at(result, curve, temperature)
