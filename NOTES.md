@@ -10,6 +10,12 @@
   those. It isn't a percentage, so a curve that ends at 100 never runs the fan above 39%.
 - **Should `decode` refuse another program's image if two of its tables share a name?** It accepts
   one, since the spec doesn't say what the controller does then. `compile` never writes one.
+- **Which names does the controller allow?** `compile` refuses characters that don't show, which
+  also rules out the joiners in some Persian words and emoji. Otherwise names are compared byte for
+  byte, so `é` typed in two ways gives two sensors, and `// cpu` is a name and not a comment. Allowing
+  only ASCII letters, digits and a few signs would settle all of that.
+- **Should a curves file have a size limit?** It has none, since comments may be of any length. So
+  `compile` reads all of whatever it's given, and an endless input uses up the memory.
 
 ## Rules that must always hold
 1. The fan never slows down because a sensor got hotter, at any temperature from 0 to 255.
@@ -36,3 +42,4 @@
 - `decode` prints nothing of a damaged image. If a whole image has a duty that falls or goes past
   255, it prints the listing, reports the first fault and exits with 1. An image doesn't hold its
   curves, so `decode` can't check how closely it follows them.
+- `decode` stops reading, and exits with 1, once a file is larger than any image (326,919 bytes).
