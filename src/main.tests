@@ -162,3 +162,19 @@ test "decode reports only the first fault, and a name can't control the terminal
       == `fanimage: a.bin: the duty of "a\u{a}\u{1b}[2J" falls at temperature 70` + "\n"
   })
 }
+
+test "a slip in the curves file doesn't become a sensor's name" with scenarios {
+  (text, line_number) = each(
+    ("cpu 30=40 50=90 gpu: 40=100\n", 1),
+    ("cpu: 30=20 80=255\n// cpu: 30=200 80=255\n", 2),
+    ("cpu: 30=20 80=255\n; cpu: 30=200 80=255\n", 2),
+    ("# two spellings\ncaf\u{e9}: 30=40\ncafe\u{301}: 30=90\n", 2),
+  )
+  with_tool(() => {
+    write_file("curves.txt", text)
+    outcome = run_command("compile curves.txt -o fan.bin")
+    expect outcome.exit_code == 1 and outcome.stdout == ""
+    expect outcome.stderr.starts_with("fanimage: curves.txt:{line_number}: a sensor's name ")
+    expect read_file_bytes("fan.bin") is none
+  })
+}
