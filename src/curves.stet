@@ -1,5 +1,5 @@
 // A sensor's fan curve, as its builder meant it: straight lines between points, with no rounding.
-import ./names { VisibleName, first_hidden }
+import ./names { VisibleName, is_allowed }
 
 pub data Point { temperature: u8, duty: u8 }
 
@@ -59,7 +59,7 @@ pub fn Curve.duty_at(self, temperature: u8) -> ExactDuty {
 
 // The parser is proved to accept every Curve, so the type mustn't ask for more than README.md does.
 pub proof fn rising_points_make_a_curve(name: Text, points: List<Point>) {
-  require 1 <= name.size <= 255, first_hidden(name) is none, points.size > 0, rise_in_turn(points)
+  require 1 <= name.size <= 255, is_allowed(name), points.size > 0, rise_in_turn(points)
 
   claim any curve: Curve { curve.name == name and curve.points == points }
 

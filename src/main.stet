@@ -12,6 +12,7 @@ import ./curve_file
 import ./curves { Curve }
 import ./guarantees { are_sound, is_safe }
 import ./image
+import ./names
 import ./review
 
 // Only `compile` saves, where the user asked it to, and the image is for the file that they named.
@@ -21,6 +22,11 @@ claim before io.save(path, bytes) {
       and path == compile.out.path()
       and is_image_for_file(bytes, source)
   }
+}
+
+// Every name in what's saved keeps to the rule for curves files.
+claim before io.save(_, bytes) {
+  image.decode(bytes) returns tables and every table in tables { names.is_allowed(table.name) }
 }
 
 // The checks ran on these very bytes.

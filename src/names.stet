@@ -4,6 +4,13 @@ import ./controller { Name }
 
 pub type VisibleName = Name where first_hidden(it) is none
 
+// README.md's rule for the characters of a name in a curves file, as the proofs see it.
+pub spec fn is_allowed(name: Str) -> Bool {
+  every index, char in name.char_list() {
+    char is 'A'..='Z' | 'a'..='z' | '0'..='9' or (index > 0 and char is ' ' | '_' | '-' | '.' | '/')
+  }
+}
+
 pub fn first_hidden(name: Str) -> Char? { name.char_list().first_where(char => is_hidden(char)) }
 
 // Text that could pass for something else is put in quotes, with its hidden characters spelled out.
