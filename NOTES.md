@@ -10,10 +10,6 @@
   those. It isn't a percentage, so a curve that ends at 100 never runs the fan above 39%.
 - **Should `decode` refuse another program's image if two of its tables share a name?** It accepts
   one, since the spec doesn't say what the controller does then. `compile` never writes one.
-- **Which names does the controller allow?** `compile` refuses characters that don't show, which
-  also rules out the joiners in some Persian words and emoji. Otherwise names are compared byte for
-  byte, so `é` typed in two ways gives two sensors, and `// cpu` is a name and not a comment. Allowing
-  only ASCII letters, digits and a few signs would settle all of that.
 - **Should a curves file have a size limit?** It has none, since comments may be of any length. So
   `compile` reads all of whatever it's given, and an endless input uses up the memory.
 
@@ -26,11 +22,17 @@
 6. An image is for the curves file that the user named. It has one table for each sensor there,
    under that sensor's name.
 7. `decode` never succeeds on an image in which any sensor's duty falls or goes past 255.
+8. Every name in an image that `compile` writes starts with an ASCII letter or digit, and holds only
+   those, plain spaces and `_ - . /`. No such name is refused for its characters.
+9. A curves file that keeps to the rules always gives the same image, byte for byte, from one
+   version to the next.
 
 ## Other rules
 - A sensor's name is what comes before the colon, without the ASCII spaces around it. Two sensors
-  can't share one, and upper and lower case differ. It may hold only visible characters and plain
-  spaces.
+  can't share one, and upper and lower case differ.
+- A refused name's message gives the first character at fault, by its code if it isn't visible
+  ASCII, and what a name may hold, even if the name is also too long. If that character is the
+  name's first, it also says that a comment starts with `#`.
 - In a listing or a message, a name that could pass for another is put in quotes, with each hidden
   character, quote and backslash written as its code: `"cpu\u{200b}"`.
 - A byte-order mark at the start of any line is ignored.

@@ -4,7 +4,7 @@
 import ./controller { Name }
 import ./curves { Curve, Point }
 import ./image { max_sensors }
-import ./names { first_hidden, shown }
+import ./names { Fault, first_fault, shown }
 
 // Any line may start with one, if files from a Windows editor were joined.
 const byte_order_mark = "\u{feff}"
@@ -25,8 +25,8 @@ pub data Mistake { line_number: Int, problem: Problem }
 pub type Problem =
   | runs_past(FalseEnd)
   | no_colon
-  | bad_name
-  | hidden_in_name(Char)
+  | bad_name_size
+  | bad_name(Fault)
   | repeated_name(Text)
   | too_many_sensors
   | no_points
@@ -34,14 +34,18 @@ pub type Problem =
   | out_of_order(before: Point, after: Point)
   | falling(before: Point, after: Point)
 
+const name_rule =
+  "A name starts with an ASCII letter or digit, and holds only those, plain spaces and _ - . /"
+
 pub fn Problem.message(self) -> Text {
   match self {
     :runs_past(end) =>
       "a comment runs past {end.description}, but lines have to end with LF or CR LF"
     :no_colon => "expected a sensor and its points, as in cpu: 30=40 80=255"
-    :bad_name => "a sensor's name takes 1 to 255 bytes"
-    :hidden_in_name(char) =>
-      "a sensor's name holds {code_of(char)}, which isn't a visible character or a plain space"
+    :bad_name_size => "a sensor's name takes 1 to 255 bytes"
+    :bad_name(:starts_with(char)) =>
+      "a sensor's name can't start with {described(char)} (a comment starts with #). {name_rule}"
+    :bad_name(:holds(char)) => "a sensor's name can't hold {described(char)}. {name_rule}"
     :repeated_name(name) => "{shown(name)} already has a curve"
     :too_many_sensors => "an image holds at most {max_sensors} sensors"
     :no_points => "a curve needs at least one point"
@@ -55,7 +59,9 @@ pub fn Problem.message(self) -> Text {
 
 fn written(point: Point) -> Text { "{point.temperature}={point.duty}" }
 
-fn code_of(char: Char) -> Text { "U+{Int(char).hex(4).upper_ascii()}" }
+fn described(char: Char) -> Text {
+  if char is '!'..='~' { "'{char}'" } else { "U+{Int(char).hex(4).upper_ascii()}" }
+}
 
 pub fn parse(text: Str) -> List<Curve> fails Mistake {
   // No sensor's line is skipped or misread, and every file that keeps to the syntax is accepted.
@@ -110,8 +116,8 @@ fn parse_curve(line: Str) -> Curve fails Problem {
   }
 
   (label, some(rest)) = line.cut(':') else fail Problem.no_colon
-  name = Name.of(label.trim()) else fail Problem.bad_name
-  if first_hidden(name) is some(char) { fail Problem.hidden_in_name(char) }
+  if first_fault(label.trim()) is some(fault) { fail Problem.bad_name(fault) }
+  name = Name.of(label.trim()) else fail Problem.bad_name_size
 
   var points = List<Point>()
   spec words = rest.word_list()

@@ -125,26 +125,69 @@ test "however its lines end, a file gives all its sensors or is refused" (lines:
   expect curves.map(curve => "{curve.name}") == names
 }
 
-test "a name can't hold a character that doesn't show" {
-  (line, code) = each(
-    ("\u{feff}\u{feff}cpu: 0=1", "FEFF"),
-    ("  \u{feff}cpu: 0=1", "FEFF"),
-    ("cpu\u{a0}: 0=1", "00A0"),
-    ("c\u{200b}pu: 0=1", "200B"),
-    ("\u{200e}cpu: 0=1", "200E"),
-    ("cpu\u{e0001}: 0=1", "E0001"),
-    ("\u{3164}: 0=1", "3164"),
-    ("cpu\u{0}: 0=1", "0000"),
-    ("drive 30=40\rgpu: 0=255", "000D"),
-    ("Case fan\u{2028}gpu: 0=255", "2028"),
-  )
-  expect mistake_in("cpu: 0=9\n{line}")
-    == "2: a sensor's name holds U+{code}, which isn't a visible character or a plain space"
+const rule =
+  "A name starts with an ASCII letter or digit, and holds only those, plain spaces and _ - . /"
+
+fn cannot_start(char: Str) -> Text {
+  "a sensor's name can't start with {char} (a comment starts with #). {rule}"
 }
 
-test "a name may be in any script, with spaces and punctuation" {
-  name = each("entrée", "entre\u{301}e", "風扇 1", "ЦП", "पंखा", "M.2 (rear) °C", "a=b\\c")
-  expect parse("{name}: 0=9")[0].name == name
+fn cannot_hold(char: Str) -> Text { "a sensor's name can't hold {char}. {rule}" }
+
+test "a name can't hold a character that doesn't show" {
+  (line, problem) = each(
+    ("\u{feff}\u{feff}cpu: 0=1", cannot_start("U+FEFF")),
+    ("  \u{feff}cpu: 0=1", cannot_start("U+FEFF")),
+    ("cpu\u{a0}: 0=1", cannot_hold("U+00A0")),
+    ("c\u{200b}pu: 0=1", cannot_hold("U+200B")),
+    ("\u{200e}cpu: 0=1", cannot_start("U+200E")),
+    ("cpu\u{e0001}: 0=1", cannot_hold("U+E0001")),
+    ("\u{3164}: 0=1", cannot_start("U+3164")),
+    ("cpu\u{0}: 0=1", cannot_hold("U+0000")),
+    ("cpu\u{7f}: 0=1", cannot_hold("U+007F")),
+    ("drive\tbay: 0=1", cannot_hold("U+0009")),
+    ("drive\rgpu: 0=255", cannot_hold("U+000D")),
+    ("drive 30=40\rgpu: 0=255", cannot_hold("'='")),
+    ("Case fan\u{2028}gpu: 0=255", cannot_hold("U+2028")),
+  )
+  expect mistake_in("cpu: 0=9\n{line}") == "2: {problem}"
+}
+
+test "a name is refused for its first character that's at fault" {
+  (name, problem) = each(
+    ("// cpu", cannot_start("'/'")),
+    ("  ; cpu=", cannot_start("';'")),
+    ("_cpu_", cannot_start("'_'")),
+    ("entrée", cannot_hold("U+00E9")),
+    ("entre\u{301}e", cannot_hold("U+0301")),
+    ("風扇 1", cannot_start("U+98A8")),
+    ("ЦП", cannot_start("U+0426")),
+    ("पंखा", cannot_start("U+092A")),
+    ("M.2 (rear) °C", cannot_hold("'('")),
+    ("a=b\\c", cannot_hold("'='")),
+    ("cpu!", cannot_hold("'!'")),
+    ("cpu~", cannot_hold("'~'")),
+
+    // This one is too long as well, but its size isn't what would explain the slip.
+    ("cpu {"30=40 ".repeat(50)}gpu", cannot_hold("'='")),
+  )
+  expect mistake_in("{name}: 0=9") == "1: {problem}"
+}
+
+fn has_name(name: Str) -> Bool {
+  curves = parse("{name}: 0=9") catch _ { return false }
+  curves.size == 1 and curves[0].name == name
+}
+
+test "a name starts with a letter or a digit, and may go on with spaces and four signs" {
+  letters_and_digits = "abcdefghijklmnopqrstuvwxyzABCDEFGHIJKLMNOPQRSTUVWXYZ0123456789"
+  for code in 0..256 {
+    char = "{Char(u8(code))}"
+    expect has_name("{char}z") == letters_and_digits.contains(char)
+    expect has_name("a{char}z") == "{letters_and_digits} _-./".contains(char)
+  }
+
+  expect has_name(each("7", "REM cpu", "drive  bay", "a_-./", "n".repeat(255)))
 }
 
 test "a point that only looks right is shown with what's hidden in it" {

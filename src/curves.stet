@@ -1,9 +1,9 @@
 // A sensor's fan curve, as its builder meant it: straight lines between points, with no rounding.
-import ./names { VisibleName, is_allowed }
+import ./names { AllowedName, is_allowed }
 
 pub data Point { temperature: u8, duty: u8 }
 
-pub data Curve { name: VisibleName, points: List<Point> } where points.size > 0, is_in_order(points)
+pub data Curve { name: AllowedName, points: List<Point> } where points.size > 0, is_in_order(points)
 
 // A duty that may lie between two steps.
 pub data ExactDuty { numerator: Int, denominator: Int } where denominator > 0

@@ -1,9 +1,10 @@
 // These tests run the real main on a simulated machine.
+import codec
 import server/scenarios {
   CommandResult, check_all_or_nothing, check_concurrent, read_file, read_file_bytes, run_command,
   write_file,
 }
-import ./controller { Table }
+import ./controller { Name, Table }
 import ./helpers { table_of }
 
 const case_curves = "cpu: 30=40 50=90 80=255\ndrive: 35=0 55=161\n"
@@ -176,5 +177,50 @@ test "a slip in the curves file doesn't become a sensor's name" with scenarios {
     expect outcome.exit_code == 1 and outcome.stdout == ""
     expect outcome.stderr.starts_with("fanimage: curves.txt:{line_number}: a sensor's name ")
     expect read_file_bytes("fan.bin") is none
+  })
+}
+
+test "names that keep to the rule give the image that they always have" with scenarios {
+  text = "Core 0: 30=40 80=255\ncore 0: 0=10\n  nct6775/temp1 : 35=0 55=161\n"
+    + "2nd_bay-A.top: 0=0 255=255\n"
+  saved = "46414e310406436f726520300300002800001e284d0450ff000006636f726520300100000a0000"
+    + "0d6e6374363737352f74656d703103000000000023000d0837a10000"
+    + "0d326e645f6261792d412e746f70020000000001ffff0000636d6431"
+  listing = """
+    sensor         from   to  base    Q8.8  slope  reaches
+    Core 0            0   29    40  0x0000  0.000       40
+    Core 0           30   79    40  0x044d  4.301      251
+    Core 0           80  255   255  0x0000  0.000      255
+    core 0            0  255    10  0x0000  0.000       10
+    nct6775/temp1     0   34     0  0x0000  0.000        0
+    nct6775/temp1    35   54     0  0x080d  8.051      153
+    nct6775/temp1    55  255   161  0x0000  0.000      161
+    2nd_bay-A.top     0  254     0  0x0100  1.000      254
+    2nd_bay-A.top   255  255   255  0x0000  0.000      255
+
+    """
+  with_tool(() => {
+    write_file("curves.txt", text)
+    expect run_command("compile curves.txt -o fan.bin") == CommandResult {}
+    expect codec.hex(read_file_bytes("fan.bin") else []) == saved
+    expect run_command("decode fan.bin") == CommandResult { stdout: listing }
+  })
+}
+
+fn level(name: Name, duty: u8) -> Table { Table { ..table_of([(0, duty, 0)]), name } }
+
+test "decode accepts names that a curves file may not have" with scenarios {
+  tables = [level("cpu", 42), level("CPU", 60), level("// cpu", 92), level("café", 70)]
+  listing = """
+    sensor  from   to  base    Q8.8  slope  reaches
+    cpu        0  255    42  0x0000  0.000       42
+    CPU        0  255    60  0x0000  0.000       60
+    // cpu     0  255    92  0x0000  0.000       92
+    café       0  255    70  0x0000  0.000       70
+
+    """
+  with_tool(() => {
+    write_file("old.bin", image.encode(tables))
+    expect run_command("decode old.bin") == CommandResult { stdout: listing }
   })
 }

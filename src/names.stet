@@ -2,7 +2,10 @@
 import unicode
 import ./controller { Name }
 
-pub type VisibleName = Name where first_hidden(it) is none
+// What a curves file may call a sensor. An image that's under review may hold any Name.
+pub type AllowedName = Name where first_fault(it) is none
+
+pub type Fault = starts_with(Char) | holds(Char)
 
 // README.md's rule for the characters of a name in a curves file, as the proofs see it.
 pub spec fn is_allowed(name: Str) -> Bool {
@@ -11,7 +14,17 @@ pub spec fn is_allowed(name: Str) -> Bool {
   }
 }
 
-pub fn first_hidden(name: Str) -> Char? { name.char_list().first_where(char => is_hidden(char)) }
+pub fn first_fault(name: Str) -> Fault? {
+  claim (result is none) == is_allowed(name)
+
+  for index, char in name.char_list() {
+    if char is '0'..='9' | 'A'..='Z' | 'a'..='z' { continue }
+    if index == 0 { return :starts_with(char) }
+    if char is not ' ' | '_' | '-' | '.' | '/' { return :holds(char) }
+  }
+
+  none
+}
 
 // Text that could pass for something else is put in quotes, with its hidden characters spelled out.
 pub fn shown(text: Str) -> Text {
@@ -31,7 +44,7 @@ pub fn shown(text: Str) -> Text {
 
 // In a listing, a space at either end looks like padding, and two together look like a new column.
 fn is_plain(text: Str) -> Bool {
-  first_hidden(text) is none
+  not text.char_list().any(char => is_hidden(char))
     and text.trim() == text
     and not text.contains("  ")
     and not text.starts_with("\"")

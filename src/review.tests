@@ -65,12 +65,18 @@ test "a name that would pass for another is quoted, with what's hidden spelled o
     ("cpu\u{200e}", `"cpu\u{200e}"`),
     ("c\u{200b}pu", `"c\u{200b}pu"`),
     ("\u{feff}cpu", `"\u{feff}cpu"`),
+    ("cpu\u{a0}", `"cpu\u{a0}"`),
+    ("cpu\u{e0001}", `"cpu\u{e0001}"`),
+    ("\u{3164}", `"\u{3164}"`),
+    ("cpu\u{0}", `"cpu\u{0}"`),
+    ("cpu\u{2028}", `"cpu\u{2028}"`),
     ("cpu\n", `"cpu\u{a}"`),
     ("cpu ", `"cpu "`),
     (" cpu", `" cpu"`),
     ("cpu  gpu", `"cpu  gpu"`),
     (`"cpu\"`, `"\u{22}cpu\u{5c}\u{22}"`),
     ("drive bay", "drive bay"),
+    ("ЦП (rear) °C", "ЦП (rear) °C"),
     (`3.5" entrée\1`, `3.5" entrée\1`),
   )
   tables = [Table { ..table_of([(0, 0, 0)]), name }]
