@@ -224,3 +224,21 @@ test "decode accepts names that a curves file may not have" with scenarios {
     expect run_command("decode old.bin") == CommandResult { stdout: listing }
   })
 }
+
+test "decode lists two tables for one sensor, and then reports its name" with scenarios {
+  tables = [level("cpu", 41), level("drive", 60), level("cpu", 98)]
+  listing = """
+    sensor  from   to  base    Q8.8  slope  reaches
+    cpu        0  255    41  0x0000  0.000       41
+    drive      0  255    60  0x0000  0.000       60
+    cpu        0  255    98  0x0000  0.000       98
+
+    """
+  expected = failure(1, "other.bin: cpu has more than one table")
+  with_tool(() => {
+    write_file("other.bin", image.encode(tables))
+    expect run_command("decode other.bin") == CommandResult { ..expected, stdout: listing }
+    expect run_command("decode other.bin --duties")
+      == CommandResult { ..expected, stdout: review.list_duties(tables) }
+  })
+}
