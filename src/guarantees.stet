@@ -15,6 +15,19 @@ pub spec fn fits_in_a_byte(table: Table) -> Bool {
 // All that can be asked of a table without its curve.
 pub spec fn is_safe(table: Table) -> Bool { never_falls(table) and fits_in_a_byte(table) }
 
+pub spec fn has_one_table_per_sensor(tables: [Table]) -> Bool {
+  every one in 0..tables.size {
+    every other in 0..tables.size {
+      if tables[one].name == tables[other].name { one == other }
+    }
+  }
+}
+
+// All that can be asked of an image without its curves.
+pub spec fn are_safe(tables: [Table]) -> Bool {
+  has_one_table_per_sensor(tables) and every table in tables { is_safe(table) }
+}
+
 pub spec fn is_at_least(exact: ExactDuty, duty: Int) -> Bool {
   exact.numerator >= duty * exact.denominator
 }

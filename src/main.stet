@@ -10,7 +10,7 @@ import ./compiler
 import ./controller { Table }
 import ./curve_file
 import ./curves { Curve }
-import ./guarantees { are_sound, is_safe }
+import ./guarantees { are_safe, are_sound }
 import ./image
 import ./names
 import ./review
@@ -28,6 +28,9 @@ claim before io.save(path, bytes) {
 claim before io.save(_, bytes) {
   image.decode(bytes) returns tables and every table in tables { names.is_allowed(table.name) }
 }
+
+// What's saved is an image that `decode` accepts.
+claim before io.save(_, bytes) { is_safe_image(bytes) and bytes.size <= image.max_size }
 
 // The checks ran on these very bytes.
 claim before io.save(_, bytes) {
@@ -128,7 +131,7 @@ fn compile_file(source: cli.File, out: cli.File) fails Failure {
 }
 
 spec fn is_safe_image(bytes: [u8]) -> Bool {
-  image.decode(bytes) returns tables and every table in tables { is_safe(table) }
+  image.decode(bytes) returns tables and are_safe(tables)
 }
 
 // Whether the file held a safe image, and its listing is all that was printed.
@@ -189,7 +192,7 @@ fn decode_file(file: cli.File, options: Decode) fails Failure {
 
 // Another program may have written the image. This follows the listing, so that the fault is seen.
 fn refuse_if_unsafe(file: cli.File, tables: [Table]) fails Failure {
-  claim if (every table in tables { is_safe(table) }) { succeeds } else { fails :refused(_) }
+  claim if are_safe(tables) { succeeds } else { fails :refused(_) }
 
   for table in tables {
     checker.check_duties(table) catch rejection {
