@@ -8,8 +8,6 @@
   cold, the fan would slow down as this one got hotter.
 - **What is a step?** A duty is taken to be a byte, from 0 (off) to 255 (full), and a step is 1 of
   those. It isn't a percentage, so a curve that ends at 100 never runs the fan above 39%.
-- **Should `decode` refuse another program's image if two of its tables share a name?** It accepts
-  one, since the spec doesn't say what the controller does then. `compile` never writes one.
 - **Should a curves file have a size limit?** It has none, since comments may be of any length. So
   `compile` reads all of whatever it's given, and an endless input uses up the memory.
 
@@ -21,7 +19,8 @@
 5. No image is written unless it has passed the checks, and a failed build never leaves part of one.
 6. An image is for the curves file that the user named. It has one table for each sensor there,
    under that sensor's name.
-7. `decode` never succeeds on an image in which any sensor's duty falls or goes past 255.
+7. `decode` never succeeds on an image in which any sensor's duty falls or goes past 255, or in
+   which two tables share a name. It always accepts one that `compile` wrote.
 8. Every name in an image that `compile` writes starts with an ASCII letter or digit, and holds only
    those, plain spaces and `_ - . /`. No such name is refused for its characters.
 9. A curves file that keeps to the rules always gives the same image, byte for byte, from one
@@ -44,4 +43,7 @@
 - `decode` prints nothing of a damaged image. If a whole image has a duty that falls or goes past
   255, it prints the listing, reports the first fault and exits with 1. An image doesn't hold its
   curves, so `decode` can't check how closely it follows them.
+- If an image's duties have no fault but two of its tables share a name, byte for byte, `decode`
+  prints the listing, reports the name of the first table that repeats an earlier one, and exits
+  with 1.
 - `decode` stops reading, and exits with 1, once a file is larger than any image (326,919 bytes).

@@ -2,7 +2,7 @@
 import io
 import ./controller { Table }
 import ./curves { Curve }
-import ./guarantees { are_sound, follows, is_safe }
+import ./guarantees { are_safe, are_sound, follows, is_safe }
 import ./image
 import ./names { shown }
 
@@ -13,6 +13,7 @@ pub type Rejection =
   | falls(Place)
   | too_high(Place)
   | strays(Place)
+  | repeated_name(Text)
   | wrong_sensors
   | wrong_name(expected: Text, found: Text)
   | decodes_differently
@@ -25,6 +26,7 @@ pub fn Rejection.message(self) -> Text {
     :too_high(at) => "the duty of {shown(at.sensor)} goes past 255 at temperature {at.temperature}"
     :strays(at) =>
       "the duty of {shown(at.sensor)} is over a step from its curve at temperature {at.temperature}"
+    :repeated_name(name) => "{shown(name)} has more than one table"
     :wrong_sensors => "there isn't one table for each curve"
     :wrong_name(expected, found) => "the table for {shown(expected)} is named {shown(found)}"
     :decodes_differently => "the image doesn't decode to the segments that were compiled"
@@ -49,7 +51,19 @@ pub fn approve(curves: [Curve], tables: [Table], bytes: [u8]) -> Checked<List<u8
 }
 
 // The checks that need no curve, and so can be made on any image.
-pub fn check_duties(table: Table) fails Rejection {
+pub fn check_safety(tables: [Table]) fails Rejection {
+  claim succeeds == are_safe(tables)
+
+  // A fault in any table's duties is reported ahead of a repeated name.
+  for table in tables { check_duties(table) }
+  for sensor, table in tables {
+    if tables[..sensor].any(earlier => earlier.name == table.name) {
+      fail Rejection.repeated_name(table.name)
+    }
+  }
+}
+
+fn check_duties(table: Table) fails Rejection {
   claim succeeds == is_safe(table)
 
   for degrees in 0..256 {

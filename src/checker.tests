@@ -63,3 +63,18 @@ test "a table with another sensor's name is rejected, even if their curves are t
   expect approve(curves, [drive, cpu], image.encode([drive, cpu])) fails :wrong_name("cpu", "drive")
   expect approve(curves, [cpu, cpu], image.encode([cpu, cpu])) fails :wrong_name("drive", "cpu")
 }
+
+fn safety_verdict(names: [Str]) -> Rejection? {
+  check_safety(names.map(name => Table { ..table_of([(0, 7, 0)]), name })) catch e { return e }
+  none
+}
+
+test "the name that's reported is that of the first table to repeat an earlier one" {
+  expect safety_verdict(["a", "a"]) == :repeated_name("a")
+  expect safety_verdict(["a", "b", "b", "a"]) == :repeated_name("b")
+  expect safety_verdict(["b", "a", "c", "b", "a", "a"]) == :repeated_name("b")
+}
+
+test "tables' names are compared byte for byte" {
+  expect safety_verdict(["cpu", "CPU", "cpu ", "cpu0", "caf\u{e9}", "cafe\u{301}"]) is none
+}

@@ -28,6 +28,7 @@ pub fn encode(tables: [Table]) -> List<u8> {
 
   claim never panics
   claim is_image_of(result, tables)
+  claim result.size <= max_size by { no_image_is_larger(result, tables) }
 
   var bytes = copy magic.bytes
   bytes.push(u8(tables.size))

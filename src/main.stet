@@ -194,10 +194,8 @@ fn decode_file(file: cli.File, options: Decode) fails Failure {
 fn refuse_if_unsafe(file: cli.File, tables: [Table]) fails Failure {
   claim if are_safe(tables) { succeeds } else { fails :refused(_) }
 
-  for table in tables {
-    checker.check_duties(table) catch rejection {
-      fail Failure.refused("{file.text()}: {rejection.message()}")
-    }
+  checker.check_safety(tables) catch rejection {
+    fail Failure.refused("{file.text()}: {rejection.message()}")
   }
 }
 

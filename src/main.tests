@@ -242,3 +242,27 @@ test "decode lists two tables for one sensor, and then reports its name" with sc
       == CommandResult { ..expected, stdout: review.list_duties(tables) }
   })
 }
+
+test "decode reports a duty's fault instead of a repeated name" with scenarios {
+  (segments, fault) = each(
+    (table_of([(0, 60, 0), (50, 20, 0)]).segments, "falls at temperature 50"),
+    (table_of([(0, 200, 256)]).segments, "goes past 255 at temperature 56"),
+  )
+  tables = [level("cpu", 40), level("cpu", 103), Table { name: "drive", segments }]
+  expected = failure(1, "other.bin: the duty of drive {fault}")
+  with_tool(() => {
+    write_file("other.bin", image.encode(tables))
+    expect run_command("decode other.bin")
+      == CommandResult { ..expected, stdout: review.list_segments(tables) }
+    expect run_command("decode other.bin --duties")
+      == CommandResult { ..expected, stdout: review.list_duties(tables) }
+  })
+}
+
+test "a repeated name can't control the terminal" with scenarios {
+  with_tool(() => {
+    write_file("a.bin", image.encode([level("a\u{1b}[2J", 1), level("a\u{1b}[2J", 1)]))
+    expect run_command("decode a.bin").stderr
+      == `fanimage: a.bin: "a\u{1b}[2J" has more than one table` + "\n"
+  })
+}

@@ -28,9 +28,10 @@ def load(image):
     return tables
 
 
+# Takes pairs of a name and its segments, so that a name can repeat.
 def save(tables):
     image = b"FAN1" + bytes([len(tables)])
-    for name, segments in tables.items():
+    for name, segments in tables:
         image += bytes([len(name.encode())]) + name.encode() + struct.pack("<H", len(segments))
         image += b"".join(struct.pack("<BBH", *segment) for segment in segments)
     with open("foreign.bin", "wb") as file:
@@ -100,7 +101,7 @@ def random_segments():
 
 # Has decode judge an image that it didn't write, and returns whether that was safe.
 def try_foreign(tables):
-    save(tables)
+    save(tables.items())
     fault = first_fault(tables)
     expected = (1, f"fanimage: foreign.bin: {fault}\n") if fault else (0, "")
     for flags in [], ["--duties"]:
@@ -127,12 +128,13 @@ assert try_foreign({**level, "last": [(0, 9, 0), (255, 9, 0)]})
 assert not try_foreign({**level, "last": [(0, 9, 0), (255, 8, 0)]})
 
 # A reviewer who stops reading, as head does, is still told of a fault. This listing is 19 MB.
-full = {f"{number:0255}": [(start, 9, 0) for start in range(256)] for number in range(254)}
+full = [(f"{number:0255}", [(start, 9, 0) for start in range(256)]) for number in range(254)]
 for last, expected in [
-    ([(0, 9, 0), (60, 8, 0)], (1, b"fanimage: foreign.bin: the duty of last falls at temperature 60\n")),
-    ([(0, 9, 0)], (141, b"")),
+    (("last", [(0, 9, 0), (60, 8, 0)]), (1, b"fanimage: foreign.bin: the duty of last falls at temperature 60\n")),
+    (full[0], (1, b"fanimage: foreign.bin: " + b"0" * 255 + b" has more than one table\n")),
+    (("last", [(0, 9, 0)]), (141, b"")),
 ]:
-    save({**full, "last": last})
+    save([*full, last])
     command = [os.environ["PROGRAM"], "decode", "foreign.bin"]
     with subprocess.Popen(command, stdout=subprocess.PIPE, stderr=subprocess.PIPE) as decode:
         assert decode.stdout.readline().startswith(b"sensor")
@@ -142,11 +144,15 @@ for last, expected in [
 
 # Nor does a full disk hide a fault.
 if os.access("/dev/full", os.W_OK):
-    save({"cpu": [(0, 9, 0), (60, 8, 0)]})
-    with open("/dev/full", "wb") as disk:
-        result = subprocess.run(command, stdout=disk, stderr=subprocess.PIPE)
-    assert result.returncode == 1
-    assert result.stderr == b"fanimage: foreign.bin: the duty of cpu falls at temperature 60\n"
+    for tables, fault in [
+        ([("cpu", [(0, 9, 0), (60, 8, 0)])], b"the duty of cpu falls at temperature 60"),
+        ([("cpu", [(0, 9, 0)])] * 2, b"cpu has more than one table"),
+    ]:
+        save(tables)
+        with open("/dev/full", "wb") as disk:
+            result = subprocess.run(command, stdout=disk, stderr=subprocess.PIPE)
+        assert result.returncode == 1
+        assert result.stderr == b"fanimage: foreign.bin: " + fault + b"\n"
 
 # decode stops reading what can't be an image, such as a whole disk or a device that never ends.
 command = [os.environ["PROGRAM"], "decode", "/dev/stdin"]
