@@ -266,3 +266,17 @@ test "a repeated name can't control the terminal" with scenarios {
       == `fanimage: a.bin: "a\u{1b}[2J" has more than one table` + "\n"
   })
 }
+
+test "a curves file may have 4 MiB, comments included, and no more" with scenarios {
+  largest = "#{"x".repeat(4_194_304 - 11)}\ncpu: 0=99"
+  expect largest.size == 4_194_304
+  with_tool(() => {
+    write_file("a.txt", largest)
+    write_file("b.txt", largest + "\n")
+    expect run_command("compile a.txt -o a.bin") == CommandResult {}
+    expect read_file_bytes("a.bin") == image.encode([level("cpu", 99)])
+    expect run_command("compile b.txt -o b.bin")
+      == failure(1, "b.txt: it's too large: a curves file may have 4 MiB (4,194,304 bytes)")
+    expect read_file_bytes("b.bin") is none
+  })
+}

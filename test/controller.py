@@ -164,3 +164,24 @@ with subprocess.Popen(command, stdin=subprocess.PIPE, stderr=subprocess.PIPE, bu
     except BrokenPipeError:
         assert decode.stderr.read() == b"fanimage: /dev/stdin: it's larger than any fan controller image\n"
         assert decode.wait() == 1
+
+# compile stops reading at 4 MiB, whether or not what it has read is UTF-8.
+command = [os.environ["PROGRAM"], "compile", "/dev/stdin", "-o", "piped.bin"]
+too_large = b"fanimage: /dev/stdin: it's too large: a curves file may have 4 MiB (4,194,304 bytes)\n"
+for byte in b"\0", b"\xff":
+    with subprocess.Popen(command, stdin=subprocess.PIPE, stderr=subprocess.PIPE, bufsize=0) as build:
+        try:
+            for _ in range(6):
+                build.stdin.write(byte * (1 << 20))
+            raise AssertionError("compile read 6 MiB")
+        except BrokenPipeError:
+            assert (build.stderr.read(), build.wait()) == (too_large, 1)
+
+# A pipe doesn't say its size, but the limit is just as exact. Blank lines make the most work.
+largest = b"cpu: 0=99".rjust(4_194_304, b"\n")
+result = subprocess.run(command, input=largest + b"\n", stderr=subprocess.PIPE)
+assert (result.stderr, result.returncode) == (too_large, 1)
+assert not os.path.exists("piped.bin")
+subprocess.run(command, input=largest, check=True)
+with open("piped.bin", "rb") as file:
+    assert load(file.read()) == {"cpu": [(0, 99, 0)]}
