@@ -45,7 +45,11 @@ claim before io.save(path, _) {
 // What's saved survives a power cut.
 claim before io.save(_, _, durable) { durable }
 
-claim never uses files except [files.read, io.save]
+// No input is read without a limit, so an endless one can't use up the memory.
+claim before io.read(_, max_bytes) { max_bytes <= 4_194_304 }
+claim before io.read_text(_, max_bytes) { max_bytes <= 4_194_304 }
+
+claim never uses files except [io.read, io.read_text, io.is_same_file, io.save]
 
 // Builds the binary image that a fan controller runs, or shows what's in one.
 data Options { command: Command }
@@ -92,22 +96,21 @@ fn build_image(curves: [Curve]) -> Checked<List<u8>> fails checker.Rejection {
 }
 
 spec fn has_found_bad_curves(source: cli.File) -> Bool {
-  any io.read_text(path, _) returned text {
+  (any io.read_text(path, _) returned text {
     path == source.path() and not (curve_file.parse(text) returns curves and curves.size > 0)
-  }
+  }) or any io.read_text(path, _) failed e { path == source.path() and e.reason is :too_large }
 }
 
 fn compile_file(source: cli.File, out: cli.File) fails Failure {
   claim succeeds == (io.save returned _)
   claim io.save.calls.size <= 1
 
-  // Curves that can be parsed are never refused.
+  // Curves that can be parsed are never refused, unless their file is too large.
   claim if fails :refused(_) { has_found_bad_curves(source) }
 
-  // Nor are they for the size of their file.
-  claim before io.read_text(path, max_bytes) {
-    path == source.path() and max_bytes == system.no_limit
-  }
+  // That means more than 4 MiB, and such a file is always refused.
+  claim before io.read_text(path, max_bytes) { path == source.path() and max_bytes == 4_194_304 }
+  claim every io.read_text(_, _) failed e { e.reason is not :too_large or fails :refused(_) }
 
   text = io.read_text(source.path()) catch e { fail Failure.cannot_start("{e}") }
   curves = curve_file.parse(text) catch mistake {
