@@ -8,8 +8,6 @@
   cold, the fan would slow down as this one got hotter.
 - **What is a step?** A duty is taken to be a byte, from 0 (off) to 255 (full), and a step is 1 of
   those. It isn't a percentage, so a curve that ends at 100 never runs the fan above 39%.
-- **Should a curves file have a size limit?** It has none, since comments may be of any length. So
-  `compile` reads all of whatever it's given, and an endless input uses up the memory.
 
 ## Rules that must always hold
 1. The fan never slows down because a sensor got hotter, at any temperature from 0 to 255.
@@ -39,6 +37,8 @@
   refused, since it could hide a sensor's line.
 - A file with no curves is refused. Only the first mistake in a file is reported.
 - Each point starts a segment, even if it's in line with its neighbors.
+- `compile` stops reading, writes nothing and exits with 1 once a file is larger than 4 MiB,
+  whatever else is wrong with it.
 - `compile` replaces an existing image, but refuses to replace the curves file itself.
 - `decode` prints nothing of a damaged image. If a whole image has a duty that falls or goes past
   255, it prints the listing, reports the first fault and exits with 1. An image doesn't hold its

@@ -6,6 +6,9 @@ import ./curves { Curve, Point }
 import ./image { max_sensors }
 import ./names { Fault, first_fault, shown }
 
+// In bytes, comments included.
+pub const max_size = 4 * 1024 * 1024
+
 // Any line may start with one, if files from a Windows editor were joined.
 const byte_order_mark = "\u{feff}"
 

@@ -112,7 +112,12 @@ fn compile_file(source: cli.File, out: cli.File) fails Failure {
   claim before io.read_text(path, max_bytes) { path == source.path() and max_bytes == 4_194_304 }
   claim every io.read_text(_, _) failed e { e.reason is not :too_large or fails :refused(_) }
 
-  text = io.read_text(source.path()) catch e { fail Failure.cannot_start("{e}") }
+  text = io.read_text(source.path(), curve_file.max_size) catch e {
+    if e.reason is not :too_large { fail Failure.cannot_start("{e}") }
+    limit = "{curve_file.max_size >> 20} MiB ({curve_file.max_size.with_commas()} bytes)"
+    fail Failure.refused("{source.text()}: it's too large: a curves file may have {limit}")
+  }
+
   curves = curve_file.parse(text) catch mistake {
     fail Failure.refused("{source.text()}:{mistake.line_number}: {mistake.problem.message()}")
   }
@@ -229,7 +234,9 @@ fn main() -> u8 {
         :decode(file, _) => has_found_bad_image(file)
       }
     }
-    2 => io.read_text failed _ or io.read failed _ or io.is_same_file returned true
+    2 => (any io.read_text(_, _) failed e { e.reason is not :too_large })
+      or io.read failed _
+      or io.is_same_file returned true
     3 => io.is_same_file failed _ or io.save failed _ or io.write_stdout failed _
     141 => any io.write_stdout(_) failed e { e.reason is :closed }
     else => false
