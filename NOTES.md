@@ -1,13 +1,7 @@
 # Notes
 
 ## Open questions
-- **Does each sensor have its own temperature?** The spec says that the fan takes the highest duty
-  any sensor asks for, but states its checks for one temperature. The image keeps a table for each
-  sensor, and each table is checked. So the rules hold whether the sensors read alike or not.
-- **May a curve fall where a higher one hides the dip?** It's refused. If the other sensor were
-  cold, the fan would slow down as this one got hotter.
-- **What is a step?** A duty is taken to be a byte, from 0 (off) to 255 (full), and a step is 1 of
-  those. It isn't a percentage, so a curve that ends at 100 never runs the fan above 39%.
+None.
 
 ## Rules that must always hold
 1. The fan never slows down because a sensor got hotter, at any temperature from 0 to 255.
@@ -25,6 +19,11 @@
    version to the next.
 
 ## Other rules
+- Each sensor has its own temperature and its own table, and each table is checked. So the rules
+  above hold whether the sensors read alike or not.
+- A curve that falls is refused, even where a higher one hides the dip. If the other sensor were
+  cold, the fan would slow down as this one got hotter.
+- A duty is a byte, from 0 (off) to 255 (full), and a step is 1 of those 255.
 - A sensor's name is what comes before the colon, without the ASCII spaces around it. Two sensors
   can't share one, and upper and lower case differ.
 - A refused name's message gives the first character at fault, by its code if it isn't visible
