@@ -5,7 +5,9 @@ None.
 
 ## Rules that must always hold
 1. The fan never slows down because a sensor got hotter, at any temperature from 0 to 255.
-2. The fan's duty is within one step of the exact value of the highest curve.
+2. The fan's duty is within one step of the exact value of the highest curve, where a held sensor's
+   curve counts as the minimum. A held sensor asks for exactly the minimum, and one whose curve is
+   at 0 asks for 0.
 3. A duty never goes past 255, where a byte would wrap around and stop the fan.
 4. Decoding a written image gives back exactly the segments that were compiled.
 5. No image is written unless it has passed the checks, and a failed build never leaves part of one.
@@ -16,7 +18,11 @@ None.
 8. Every name in an image that `compile` writes starts with an ASCII letter or digit, and holds only
    those, plain spaces and `_ - . /`. No such name is refused for its characters.
 9. A curves file that keeps to the rules always gives the same image, byte for byte, from one
-   version to the next.
+   version to the next. A minimum of 0 gives the same image as none.
+10. An image that's built with a minimum never asks for a duty above 0 and below it, whatever each
+    sensor reads.
+11. `decode --minimum` never succeeds on an image in which any sensor asks for such a duty. It always
+    accepts one that `compile` wrote with that minimum.
 
 ## Other rules
 - Each sensor has its own temperature and its own table, and each table is checked. So the rules
@@ -34,8 +40,15 @@ None.
 - A byte-order mark at the start of any line is ignored.
 - A comment that goes on after a lone CR, any other Unicode line break or a byte-order mark is
   refused, since it could hide a sensor's line.
-- A file with no curves is refused. Only the first mistake in a file is reported.
-- Each point starts a segment, even if it's in line with its neighbors.
+- A file with no curves is refused, even if it has a minimum. Only the first mistake in a file is
+  reported.
+- A line is the minimum's if what comes before its first `=` is `minimum`, in lower case. A second
+  one is refused even if it agrees, or if the first is 0.
+- A sensor may be named `minimum`. If its line has words but no `=`, as in `minimum: 51`, the message
+  shows the right form of both kinds of line.
+- Each point starts a segment, even if it's in line with its neighbors, unless it's among or below a
+  sensor's held temperatures.
+- A sensor that's held at one temperature is reported in the same words: `temperatures 36 to 36`.
 - `compile` stops reading, writes nothing and exits with 1 once a file is larger than 4 MiB,
   whatever else is wrong with it.
 - `compile` replaces an existing image, but refuses to replace the curves file itself.
@@ -45,4 +58,8 @@ None.
 - If an image's duties have no fault but two of its tables share a name, byte for byte, `decode`
   prints the listing, reports the name of the first table that repeats an earlier one, and exits
   with 1.
+- If an image has neither of those faults, `decode --minimum` reports the first table that asks for a
+  duty above 0 and below the minimum, at the lowest temperature where it does.
+- `--minimum` takes only digits, as a point does, so `051` is 51 and `+51` is a wrong command line. If
+  it's given twice, the last one counts, as with `--out`.
 - `decode` stops reading, and exits with 1, once a file is larger than any image (326,919 bytes).
