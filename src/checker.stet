@@ -2,7 +2,7 @@
 import io
 import ./controller { Table }
 import ./curves { Curve }
-import ./guarantees { are_safe, are_sound, follows, is_safe }
+import ./guarantees { are_safe, are_sound, follows, is_safe, never_stalls }
 import ./image
 import ./names { shown }
 
@@ -12,6 +12,7 @@ pub sealed Checked
 pub type Rejection =
   | falls(Place)
   | too_high(Place)
+  | stalls(Place, duty: Int, minimum: u8)
   | strays(Place)
   | repeated_name(Text)
   | wrong_sensors
@@ -24,6 +25,9 @@ pub fn Rejection.message(self) -> Text {
   match self {
     :falls(at) => "the duty of {shown(at.sensor)} falls at temperature {at.temperature}"
     :too_high(at) => "the duty of {shown(at.sensor)} goes past 255 at temperature {at.temperature}"
+    :stalls(at, duty, minimum) =>
+      "the duty of {shown(at.sensor)} is {duty} at temperature {at.temperature}, "
+        + "which is below the minimum of {minimum}"
     :strays(at) =>
       "the duty of {shown(at.sensor)} is over a step from its curve at temperature {at.temperature}"
     :repeated_name(name) => "{shown(name)} has more than one table"
@@ -51,16 +55,18 @@ pub fn approve(curves: [Curve], tables: [Table], bytes: [u8]) -> Checked<List<u8
 }
 
 // The checks that need no curve, and so can be made on any image.
-pub fn check_safety(tables: [Table]) fails Rejection {
-  claim succeeds == are_safe(tables)
+pub fn check_safety(tables: [Table], minimum: u8) fails Rejection {
+  claim succeeds == are_safe(tables, minimum)
 
-  // A fault in any table's duties is reported ahead of a repeated name.
+  // A fault in any table's duties is reported ahead of a repeated name, and both ahead of a stall.
   for table in tables { check_duties(table) }
   for sensor, table in tables {
     if tables[..sensor].any(earlier => earlier.name == table.name) {
       fail Rejection.repeated_name(table.name)
     }
   }
+
+  for table in tables { check_minimum(table, minimum) }
 }
 
 fn check_duties(table: Table) fails Rejection {
@@ -75,6 +81,19 @@ fn check_duties(table: Table) fails Rejection {
 
     if temperature > 0 and duty < table.duty_at(temperature - 1) {
       fail Rejection.falls(Place { sensor: table.name, temperature })
+    }
+  }
+}
+
+fn check_minimum(table: Table, minimum: u8) fails Rejection {
+  claim succeeds == never_stalls(table, minimum)
+
+  if minimum == 0 { return }
+  for degrees in 0..256 {
+    temperature = u8(degrees)
+    duty = table.duty_at(temperature)
+    if 0 < duty < minimum {
+      fail Rejection.stalls(Place { sensor: table.name, temperature }, duty, minimum)
     }
   }
 }

@@ -65,7 +65,7 @@ test "a table with another sensor's name is rejected, even if their curves are t
 }
 
 fn safety_verdict(names: [Str]) -> Rejection? {
-  check_safety(names.map(name => Table { ..table_of([(0, 7, 0)]), name })) catch e { return e }
+  check_safety(names.map(name => Table { ..table_of([(0, 7, 0)]), name }), 0) catch e { return e }
   none
 }
 
@@ -77,4 +77,28 @@ test "the name that's reported is that of the first table to repeat an earlier o
 
 test "tables' names are compared byte for byte" {
   expect safety_verdict(["cpu", "CPU", "cpu ", "cpu0", "caf\u{e9}", "cafe\u{301}"]) is none
+}
+
+fn verdict_for_fan(tables: [Table], minimum: u8) -> Rejection? {
+  check_safety(tables, minimum) catch e { return e }
+  none
+}
+
+test "a duty stalls from 1 up to just below the minimum" {
+  expect verdict_for_fan([table_of([(0, 0, 0), (9, 51, 0)])], 51) is none
+  expect verdict_for_fan([table_of([(0, 1, 0), (9, 51, 0)])], 51) == :stalls(at(0), 1, 51)
+  expect verdict_for_fan([table_of([(0, 0, 0), (255, 50, 0)])], 51) == :stalls(at(255), 50, 51)
+  expect verdict_for_fan([table_of([(0, 0, 1)])], 2) == :stalls(at(128), 1, 2)
+}
+
+test "the first table that stalls is reported, even if a later one stalls sooner" {
+  drive = Table { ..table_of([(0, 5, 0)]), name: "drive" }
+  expect verdict_for_fan([table_of([(0, 0, 0), (90, 7, 256)]), drive], 51) == :stalls(at(90), 7, 51)
+}
+
+test "any other fault is reported instead of a stall, even in a later table" {
+  drive = Table { ..table_of([(0, 5, 0)]), name: "drive" }
+  expect verdict_for_fan([drive, table_of([(0, 9, 0), (60, 8, 0)])], 51) == :falls(at(60))
+  expect verdict_for_fan([drive, table_of([(0, 200, 256)])], 51) == :too_high(at(56))
+  expect verdict_for_fan([drive, drive], 51) == :repeated_name("drive")
 }

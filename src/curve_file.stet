@@ -148,7 +148,7 @@ fn parse_point(word: Str) -> Point? {
   Point { temperature: try parse_byte(temperature), duty: try parse_byte(try duty) }
 }
 
-fn parse_byte(digits: Str) -> u8? { u8.of(try digits.parse_digits(10)) }
+pub fn parse_byte(digits: Str) -> u8? { u8.of(try digits.parse_digits(10)) }
 
 // The syntax, as the proofs see it.
 

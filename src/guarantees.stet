@@ -24,8 +24,16 @@ pub spec fn has_one_table_per_sensor(tables: [Table]) -> Bool {
 }
 
 // All that can be asked of an image without its curves.
-pub spec fn are_safe(tables: [Table]) -> Bool {
-  has_one_table_per_sensor(tables) and every table in tables { is_safe(table) }
+pub spec fn are_safe(tables: [Table], minimum: u8) -> Bool {
+  has_one_table_per_sensor(tables)
+    and every table in tables { is_safe(table) and never_stalls(table, minimum) }
+}
+
+// At such a duty, a fan is powered but may not turn.
+pub spec fn is_stalling(duty: Int, minimum: Int) -> Bool { duty != 0 and duty < minimum }
+
+pub spec fn never_stalls(table: Table, minimum: u8) -> Bool {
+  every temperature: u8 { not is_stalling(table.duty_at(temperature), minimum) }
 }
 
 pub spec fn is_at_least(exact: ExactDuty, duty: Int) -> Bool {

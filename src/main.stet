@@ -30,7 +30,7 @@ claim before io.save(_, bytes) {
 }
 
 // What's saved is an image that `decode` accepts.
-claim before io.save(_, bytes) { is_safe_image(bytes) and bytes.size <= image.max_size }
+claim before io.save(_, bytes) { is_safe_image(bytes, 0) and bytes.size <= image.max_size }
 
 // The checks ran on these very bytes.
 claim before io.save(_, bytes) {
@@ -63,12 +63,26 @@ data Compile {
 }
 
 data Decode {
-  duties: Bool,  // print the duty at each temperature instead
+  duties: Bool,                       // print the duty at each temperature instead
+  minimum: Duty = Duty { steps: 0 },  // refuse an image that asks for a duty above 0 and below this
+}
+
+// A duty that's written as in a curves file. A plain u8 would take a sign too.
+data Duty { steps: u8 }
+
+Duty is Shown {
+  fn text(self) -> Text { "{@steps}" }
+}
+
+Duty is FromText {
+  misfit = "has to be a whole number from 0 to 255"
+
+  fn read(text: Str) -> Duty? { Duty { steps: try curve_file.parse_byte(text) } }
 }
 
 Options is cli.Cli { command as "COMMAND" }
 Compile is cli.Cli { out as "-o --out IMAGE" }
-Decode is cli.Cli
+Decode is cli.Cli { minimum as "--minimum DUTY" }
 
 // A Text is the message for the user.
 type Failure = refused(Text) | cannot_start(Text) | write_failed(Text) | pipe_closed
@@ -138,15 +152,15 @@ fn compile_file(source: cli.File, out: cli.File) fails Failure {
   checker.save(out.path(), checked) catch e { fail Failure.write_failed("{e}") }
 }
 
-spec fn is_safe_image(bytes: [u8]) -> Bool {
-  image.decode(bytes) returns tables and are_safe(tables)
+spec fn is_safe_image(bytes: [u8], minimum: u8) -> Bool {
+  image.decode(bytes) returns tables and are_safe(tables, minimum)
 }
 
 // Whether the file held a safe image, and its listing is all that was printed.
 spec fn has_listed_safe_image(file: cli.File, options: Decode) -> Bool {
   any io.read(path, _) returned bytes {
     path == file.path()
-      and is_safe_image(bytes)
+      and is_safe_image(bytes, options.minimum.steps)
       and image.decode(bytes) returns tables
       and if options.duties {
         io.printed() == review.list_duties(tables).bytes
@@ -157,9 +171,10 @@ spec fn has_listed_safe_image(file: cli.File, options: Decode) -> Bool {
 }
 
 // A file that's too large isn't an image, by `image.no_image_is_larger`.
-spec fn has_found_bad_image(file: cli.File) -> Bool {
-  (any io.read(path, _) returned bytes { path == file.path() and not is_safe_image(bytes) })
-    or any io.read(path, _) failed e { path == file.path() and e.reason is :too_large }
+spec fn has_found_bad_image(file: cli.File, minimum: u8) -> Bool {
+  (any io.read(path, _) returned bytes {
+    path == file.path() and not is_safe_image(bytes, minimum)
+  }) or any io.read(path, _) failed e { path == file.path() and e.reason is :too_large }
 }
 
 fn decode_file(file: cli.File, options: Decode) fails Failure {
@@ -169,10 +184,12 @@ fn decode_file(file: cli.File, options: Decode) fails Failure {
   claim image.decode returned _ or io.printed() == []
 
   // A safe image is never refused.
-  claim if fails :refused(_) { has_found_bad_image(file) }
+  claim if fails :refused(_) { has_found_bad_image(file, options.minimum.steps) }
 
   // An unsafe image is always reported as such, whatever becomes of its listing.
-  claim every io.read(_, _) returned bytes { is_safe_image(bytes) or fails :refused(_) }
+  claim every io.read(_, _) returned bytes {
+    is_safe_image(bytes, options.minimum.steps) or fails :refused(_)
+  }
 
   // It reads as much as an image can hold, and no more.
   claim before io.read(path, max_bytes) { path == file.path() and max_bytes == image.max_size }
@@ -190,19 +207,19 @@ fn decode_file(file: cli.File, options: Decode) fails Failure {
 
   // Unlike a print, this doesn't end the program when the pipe is closed.
   io.write_stdout(listing) catch e {
-    refuse_if_unsafe(file, tables)
+    refuse_if_unsafe(file, tables, options.minimum.steps)
     if e.reason is :closed { fail Failure.pipe_closed }
     fail Failure.write_failed("the output is incomplete: {e}")
   }
 
-  refuse_if_unsafe(file, tables)
+  refuse_if_unsafe(file, tables, options.minimum.steps)
 }
 
 // Another program may have written the image. This follows the listing, so that the fault is seen.
-fn refuse_if_unsafe(file: cli.File, tables: [Table]) fails Failure {
-  claim if are_safe(tables) { succeeds } else { fails :refused(_) }
+fn refuse_if_unsafe(file: cli.File, tables: [Table], minimum: u8) fails Failure {
+  claim if are_safe(tables, minimum) { succeeds } else { fails :refused(_) }
 
-  checker.check_safety(tables) catch rejection {
+  checker.check_safety(tables, minimum) catch rejection {
     fail Failure.refused("{file.text()}: {rejection.message()}")
   }
 }
@@ -231,7 +248,7 @@ fn main() -> u8 {
     1 => any cli.read<Options>(_, _, _, _, _) returned options {
       match options.command {
         :compile(source, _) => has_found_bad_curves(source)
-        :decode(file, _) => has_found_bad_image(file)
+        :decode(file, decode) => has_found_bad_image(file, decode.minimum.steps)
       }
     }
     2 => (any io.read_text(_, _) failed e { e.reason is not :too_large })

@@ -280,3 +280,43 @@ test "a curves file may have 4 MiB, comments included, and no more" with scenari
     expect read_file_bytes("b.bin") is none
   })
 }
+
+test "decode --minimum finds a stall, even where another sensor asks for more" with scenarios {
+  listing = """
+    sensor  from   to  base    Q8.8  slope  reaches
+    cpu        0   67    51  0x0300  3.000      252
+    cpu       68  255   255  0x0000  0.000      255
+    drive      0   34     0  0x0000  0.000        0
+    drive     35   54     0  0x080d  8.051      153
+    drive     55  255   161  0x0000  0.000      161
+
+    """
+  expected =
+    failure(1, "f.bin: the duty of drive is 8 at temperature 36, which is below the minimum of 51")
+  with_tool(() => {
+    write_file("c.txt", "cpu: 0=51 68=255\ndrive: 35=0 55=161\n")
+    expect run_command("compile c.txt -o f.bin") == CommandResult {}
+    expect run_command("decode f.bin --minimum 51") == CommandResult { ..expected, stdout: listing }
+    expect run_command("decode f.bin --minimum 51 --duties")
+      == CommandResult { ..expected, stdout: run_command("decode f.bin --duties").stdout }
+    expect run_command("decode f.bin --minimum {each(0, 1, 8)}")
+      == CommandResult { stdout: listing }
+  })
+}
+
+test "--minimum takes a duty that's written as in a point, and only for decode" with scenarios {
+  with_tool(() => {
+    write_file("a.bin", image.encode([level("cpu", 51)]))
+    expect run_command("decode a.bin --minimum 051").exit_code == 0
+    expect run_command("decode a.bin --minimum=255").exit_code == 1
+    for word in ["", "256", "-1", "-0", "+51", "51.0", "51%", "0x33", "5_1", "' 51'", "low"] {
+      outcome = run_command("decode a.bin --minimum={word}")
+      expect outcome.exit_code == 2 and outcome.stdout == ""
+      expect outcome.stderr.contains("--minimum") and outcome.stderr.contains("from 0 to 255")
+    }
+
+    expect run_command("decode a.bin --minimum").exit_code == 2
+    expect run_command("compile case.txt -o fan.bin --minimum 51").exit_code == 2
+    expect read_file_bytes("fan.bin") is none
+  })
+}
