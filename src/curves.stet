@@ -8,6 +8,9 @@ pub data Curve { name: AllowedName, points: List<Point> } where points.size > 0,
 // A duty that may lie between two steps.
 pub data ExactDuty { numerator: Int, denominator: Int } where denominator > 0
 
+// Some temperatures in a row, with both ends included.
+pub data Span { first: u8, last: u8 } where first <= last
+
 // Whether the temperatures rise, and the duties never fall.
 pub fn is_in_order(points: [Point]) -> Bool {
   every later in 0..points.size {
@@ -55,6 +58,31 @@ pub fn Curve.duty_at(self, temperature: u8) -> ExactDuty {
     numerator: from.duty * run + rise * (temperature - from.temperature),
     denominator: run,
   }
+}
+
+// A sensor is held at the minimum where its curve is above 0 and below that.
+pub spec fn is_held(exact: ExactDuty, minimum: Int) -> Bool {
+  0 < exact.numerator < minimum * exact.denominator
+}
+
+// A curve never falls, so the temperatures at which it's held are all in a row.
+pub fn Curve.held_span(self, minimum: u8) -> Span? {
+  claim every temperature: u8 {
+    is_held(@duty_at(temperature), minimum)
+      == (result is some(span) and span.first <= temperature <= span.last)
+  }
+
+  var held: Span? = none
+  for degrees in 0..256 {
+    temperature = u8(degrees)
+    exact = @duty_at(temperature)
+    if exact.numerator >= minimum * exact.denominator { break }
+    if exact.numerator > 0 {
+      held = Span { first: held?.first else temperature, last: temperature }
+    }
+  }
+
+  held
 }
 
 // The parser is proved to accept every Curve, so the type mustn't ask for more than README.md does.

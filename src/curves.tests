@@ -23,3 +23,22 @@ test "temperatures have to rise, and duties may stay level" {
   expect not is_in_order([first, Point { temperature: 30, duty: 50 }])
   expect not is_in_order([first, Point { temperature: 31, duty: 39 }])
 }
+
+test "a curve is held where its exact value is above 0 and below the minimum" {
+  expect curve_of([(35, 0), (55, 161)]).held_span(51) == Span { first: 36, last: 41 }
+
+  // Rounding would give 0 at temperature 1, and the minimum at 152.
+  expect curve_of([(0, 0), (255, 100)]).held_span(60) == Span { first: 1, last: 152 }
+  expect curve_of([(0, 0), (2, 1)]).held_span(1) == Span { first: 1, last: 1 }
+}
+
+test "a curve may be held from 0, and through 255" {
+  expect curve_of([(90, 50)]).held_span(51) == Span { first: 0, last: 255 }
+  expect curve_of([(254, 0), (255, 50)]).held_span(51) == Span { first: 255, last: 255 }
+}
+
+test "a curve that stays at 0, or jumps to the minimum, is never held" {
+  expect curve_of([(0, each(0, 51, 255))]).held_span(51) is none
+  expect curve_of([(35, 0), (37, 120)]).held_span(60) is none
+  expect curve_of([(0, 0), (255, 1)]).held_span(0) is none
+}
