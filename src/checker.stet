@@ -2,7 +2,7 @@
 import io
 import ./controller { Table }
 import ./curves { Curve }
-import ./guarantees { are_safe, are_sound, follows, is_safe, never_stalls }
+import ./guarantees { are_safe, are_sound, follows, is_safe, meets_points, never_stalls }
 import ./image
 import ./names { shown }
 
@@ -14,6 +14,7 @@ pub type Rejection =
   | too_high(Place)
   | stalls(Place, duty: Int, minimum: u8)
   | strays(Place)
+  | misses(Place, expected: u8)
   | repeated_name(Text)
   | wrong_sensors
   | wrong_name(expected: Text, found: Text)
@@ -30,6 +31,8 @@ pub fn Rejection.message(self) -> Text {
         + "which is below the minimum of {minimum}"
     :strays(at) =>
       "the duty of {shown(at.sensor)} is over a step from its curve at temperature {at.temperature}"
+    :misses(at, expected) =>
+      "the duty of {shown(at.sensor)} isn't {expected} at temperature {at.temperature}"
     :repeated_name(name) => "{shown(name)} has more than one table"
     :wrong_sensors => "there isn't one table for each curve"
     :wrong_name(expected, found) => "the table for {shown(expected)} is named {shown(found)}"
@@ -37,8 +40,9 @@ pub fn Rejection.message(self) -> Text {
   }
 }
 
-pub fn approve(curves: [Curve], tables: [Table], bytes: [u8]) -> Checked<List<u8>> fails Rejection {
-  claim succeeds == (decodes_to(bytes, tables) and are_sound(tables, curves))
+pub fn approve(curves: [Curve], minimum: u8, tables: [Table], bytes: [u8]) -> Checked<List<u8>>
+    fails Rejection {
+  claim succeeds == (decodes_to(bytes, tables) and are_sound(tables, curves, minimum))
   claim if succeeds { contents(result) == bytes }
 
   decoded = image.decode(bytes) catch _ { fail Rejection.decodes_differently }
@@ -48,7 +52,9 @@ pub fn approve(curves: [Curve], tables: [Table], bytes: [u8]) -> Checked<List<u8
     curve = curves[sensor]
     if table.name != curve.name { fail Rejection.wrong_name(curve.name, table.name) }
     check_duties(table)
-    check_accuracy(table, curve)
+    check_minimum(table, minimum)
+    check_accuracy(table, curve, minimum)
+    check_points(table, curve, minimum)
   }
 
   Checked(copy bytes)
@@ -98,16 +104,36 @@ fn check_minimum(table: Table, minimum: u8) fails Rejection {
   }
 }
 
-fn check_accuracy(table: Table, curve: Curve) fails Rejection {
-  claim succeeds == follows(table, curve)
+fn check_accuracy(table: Table, curve: Curve, minimum: u8) fails Rejection {
+  claim succeeds == follows(table, curve, minimum)
 
   for degrees in 0..256 {
     temperature = u8(degrees)
     exact = curve.duty_at(temperature)
     error = table.duty_at(temperature) * exact.denominator - exact.numerator
-    if error.abs() > exact.denominator {
+    if 0 < exact.numerator < minimum * exact.denominator {
+      check_exactly(table, temperature, minimum)
+    } else if error.abs() > exact.denominator {
       fail Rejection.strays(Place { sensor: table.name, temperature })
+    } else if exact.numerator == 0 {
+      check_exactly(table, temperature, 0)
     }
+  }
+}
+
+fn check_points(table: Table, curve: Curve, minimum: u8) fails Rejection {
+  claim succeeds == meets_points(table, curve, minimum)
+
+  for point in curve.points {
+    if point.duty == 0 or point.duty >= minimum {
+      check_exactly(table, point.temperature, point.duty)
+    }
+  }
+}
+
+fn check_exactly(table: Table, temperature: u8, expected: u8) fails Rejection {
+  if table.duty_at(temperature) != expected {
+    fail Rejection.misses(Place { sensor: table.name, temperature }, expected)
   }
 }
 

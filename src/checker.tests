@@ -3,14 +3,19 @@ import ./helpers { curve_of, table_of }
 // The verdict on a table, when it's offered for a curve that rises a step each degree up to 100.
 fn verdict(segments: [(u8, u8, u16)]) -> Rejection? {
   tables = [table_of(segments)]
-  _ = approve([curve_of([(0, 0), (100, 100)])], tables, image.encode(tables)) catch e { return e }
+  _ = approve([curve_of([(0, 0), (100, 100)])], 0, tables, image.encode(tables)) catch e {
+    return e
+  }
+
   none
 }
 
 fn at(temperature: u8) -> Place { Place { sensor: "cpu", temperature } }
 
-test "a table may be one step off, either way" {
-  expect verdict([(0, 0, 256), (100, each(99, 100, 101), 0)]) is none
+test "a table may be one step off, either way, except at a point" {
+  expect verdict([(0, 0, 256), (50, each(49, 50, 51), 0), (51, 51, 256), (100, 100, 0)]) is none
+  expect verdict([(0, 0, 256), (100, 100, 0), (101, 101, 0)]) is none
+  expect verdict([(0, 0, 256), (100, each(99, 101), 0)]) == :misses(at(100), 100)
 }
 
 test "a table that's further off is rejected" {
@@ -26,13 +31,14 @@ test "a fall is rejected, even within a step of the curve" {
 
 test "a duty of 256 is rejected, though it's within a step of 255" {
   tables = [table_of([(0, 255, 1)])]
-  expect approve([curve_of([(0, 255)])], tables, image.encode(tables)) fails :too_high(at(128))
+  expect approve([curve_of([(0, 255)])], 0, tables, image.encode(tables)) fails :too_high(at(128))
 }
 
 test "a sensor is checked even where a higher one hides it" {
   tables = [table_of([(0, 200, 0)]), table_of([(0, 10, 0), (50, 9, 0)])]
   expect approve(
     [curve_of([(0, 200)]), curve_of([(0, 10)])],
+    0,
     tables,
     image.encode(tables),
   ) fails :falls(at(50))
@@ -42,14 +48,15 @@ test "bytes that don't give back the compiled segments are rejected" {
   curves = [curve_of([(0, 7)])]
   tables = [table_of([(0, 7, 0)])]
   same_duties = image.encode([table_of([(0, 7, 0), (9, 7, 0)])])
-  expect approve(curves, tables, same_duties) fails :decodes_differently
-  expect approve(curves, tables, image.encode(tables)[1..]) fails :decodes_differently
+  expect approve(curves, 0, tables, same_duties) fails :decodes_differently
+  expect approve(curves, 0, tables, image.encode(tables)[1..]) fails :decodes_differently
 }
 
 test "a missing sensor is rejected" {
   tables = [table_of([(0, 7, 0)])]
   expect approve(
     [curve_of([(0, 7)]), curve_of([(0, 9)])],
+    0,
     tables,
     image.encode(tables),
   ) fails :wrong_sensors
@@ -59,9 +66,12 @@ test "a table with another sensor's name is rejected, even if their curves are t
   curves = [curve_of([(0, 7)]), Curve { ..curve_of([(0, 7)]), name: "drive" }]
   cpu = table_of([(0, 7, 0)])
   drive = Table { ..cpu, name: "drive" }
-  expect approve(curves, [cpu, drive], image.encode([cpu, drive])) succeeds
-  expect approve(curves, [drive, cpu], image.encode([drive, cpu])) fails :wrong_name("cpu", "drive")
-  expect approve(curves, [cpu, cpu], image.encode([cpu, cpu])) fails :wrong_name("drive", "cpu")
+  expect approve(curves, 0, [cpu, drive], image.encode([cpu, drive])) succeeds
+  expect approve(curves, 0, [drive, cpu], image.encode([drive, cpu])) fails :wrong_name(
+    "cpu",
+    "drive",
+  )
+  expect approve(curves, 0, [cpu, cpu], image.encode([cpu, cpu])) fails :wrong_name("drive", "cpu")
 }
 
 fn safety_verdict(names: [Str]) -> Rejection? {
@@ -101,4 +111,40 @@ test "any other fault is reported instead of a stall, even in a later table" {
   expect verdict_for_fan([drive, table_of([(0, 9, 0), (60, 8, 0)])], 51) == :falls(at(60))
   expect verdict_for_fan([drive, table_of([(0, 200, 256)])], 51) == :too_high(at(56))
   expect verdict_for_fan([drive, drive], 51) == :repeated_name("drive")
+}
+
+// The verdict on a table, for a curve that rises a step each degree from 10 to 110. With a minimum
+// of 50, that's held from 11 to 59.
+fn held_verdict(segments: [(u8, u8, u16)]) -> Rejection? {
+  tables = [table_of(segments)]
+  curves = [curve_of([(10, 0), (30, 20), (110, 100)])]
+  _ = approve(curves, 50, tables, image.encode(tables)) catch e { return e }
+  none
+}
+
+test "a held sensor has to ask for exactly the minimum, even at a point" {
+  expect held_verdict([(0, 0, 0), (11, 50, 0), (60, 50, 256), (110, 100, 0)]) is none
+  expect held_verdict([(0, 0, 0), (12, 50, 0), (60, 50, 256), (110, 100, 0)]) == :misses(at(11), 50)
+  expect held_verdict([(0, 0, 0), (11, 50, 0), (59, 51, 0), (61, 51, 256), (110, 100, 0)])
+    == :misses(at(59), 50)
+  expect held_verdict([(0, 0, 0), (10, 0, 256), (110, 100, 0)]) == :stalls(at(11), 1, 50)
+}
+
+test "a sensor that isn't held has to follow its curve as written" {
+  expect held_verdict([(0, 0, 0), (10, 50, 0), (60, 50, 256), (110, 100, 0)]) == :strays(at(10))
+  expect held_verdict([(0, 0, 0), (11, 50, 0), (70, 60, 256), (110, 100, 0)]) == :strays(at(62))
+  expect held_verdict([(0, 0, 0), (11, 50, 0), (60, 50, 256), (110, 101, 0)])
+    == :misses(at(110), 100)
+}
+
+test "a duty that's within a step is still rejected if it stalls, or if the curve is at 0" {
+  dipping = [table_of([(0, 49, 0), (9, 50, 0)])]
+  expect approve([curve_of([(9, 50)])], 50, dipping, image.encode(dipping)) fails :stalls(
+    at(0),
+    49,
+    50,
+  )
+
+  creeping = [table_of([(0, 0, 0), (9, 1, 0)])]
+  expect approve([curve_of([(0, 0)])], 0, creeping, image.encode(creeping)) fails :misses(at(9), 0)
 }

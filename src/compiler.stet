@@ -7,7 +7,7 @@ import ./guarantees { is_sound, is_within_one_step }
 pub fn compile(curve: Curve) -> Table {
   claim never panics
   claim terminates
-  claim is_sound(result, curve) by {
+  claim is_sound(result, curve, 0) by {
     prove every temperature: u8 { is_sound_at(result, curve, temperature) } by {
       compiled_table_is_sound_at(result, curve, temperature)
     }

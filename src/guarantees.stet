@@ -1,6 +1,6 @@
 // What a sensor's table has to do, and what follows for the fan when every table does it.
 import ./controller { Table, fan_duty }
-import ./curves { Curve, ExactDuty }
+import ./curves { Curve, ExactDuty, is_held }
 
 pub spec fn never_falls(table: Table) -> Bool {
   every temperature: u8 {
@@ -48,23 +48,45 @@ pub spec fn is_within_one_step(duty: Int, exact: ExactDuty) -> Bool {
   is_at_least(exact, duty - 1) and is_at_most(exact, duty + 1)
 }
 
-pub spec fn follows(table: Table, curve: Curve) -> Bool {
+// Whether a sensor may ask for this duty, where its curve has that exact value.
+pub spec fn is_accurate(duty: Int, exact: ExactDuty, minimum: u8) -> Bool {
+  if exact.numerator == 0 {
+    duty == 0
+  } else if is_held(exact, minimum) {
+    duty == minimum
+  } else {
+    is_within_one_step(duty, exact)
+  }
+}
+
+pub spec fn follows(table: Table, curve: Curve, minimum: u8) -> Bool {
   every temperature: u8 {
-    is_within_one_step(table.duty_at(temperature), curve.duty_at(temperature))
+    is_accurate(table.duty_at(temperature), curve.duty_at(temperature), minimum)
+  }
+}
+
+// So a fan that's meant to be off or at full speed really is.
+pub spec fn meets_points(table: Table, curve: Curve, minimum: u8) -> Bool {
+  every point in curve.points {
+    is_stalling(point.duty, minimum) or table.duty_at(point.temperature) == point.duty
   }
 }
 
 // The name is what says which sensor a table is for.
-pub spec fn is_sound(table: Table, curve: Curve) -> Bool {
-  table.name == curve.name and is_safe(table) and follows(table, curve)
+pub spec fn is_sound(table: Table, curve: Curve, minimum: u8) -> Bool {
+  table.name == curve.name
+    and is_safe(table)
+    and never_stalls(table, minimum)
+    and follows(table, curve, minimum)
+    and meets_points(table, curve, minimum)
 }
 
-pub spec fn are_sound(tables: [Table], curves: [Curve]) -> Bool {
+pub spec fn are_sound(tables: [Table], curves: [Curve], minimum: u8) -> Bool {
   tables.size == curves.size
-    and every sensor in 0..tables.size { is_sound(tables[sensor], curves[sensor]) }
+    and every sensor in 0..tables.size { is_sound(tables[sensor], curves[sensor], minimum) }
 }
 
-// The sensors needn't read the same temperature, here or in the next lemma.
+// The sensors needn't read the same temperature, here or in the next two lemmas.
 pub proof fn heat_never_slows_the_fan(tables: [Table], cooler: [u8], hotter: [u8]) {
   require tables.size > 0, cooler.size == tables.size, hotter.size == tables.size
   require every table in tables { never_falls(table) }
@@ -79,15 +101,37 @@ pub proof fn heat_never_slows_the_fan(tables: [Table], cooler: [u8], hotter: [u8
   }
 }
 
-pub proof fn fan_follows_the_highest_curve(tables: [Table], curves: [Curve], readings: [u8]) {
-  require tables.size > 0, readings.size == tables.size, are_sound(tables, curves)
+pub proof fn fan_is_off_or_turning(tables: [Table], minimum: u8, readings: [u8]) {
+  require tables.size > 0, readings.size == tables.size, are_safe(tables, minimum)
+
+  claim fan_duty(tables, readings) == 0 or fan_duty(tables, readings) >= minimum
+}
+
+// The minimum is part of every curve.
+spec fn wanted(curve: Curve, minimum: u8, temperature: u8) -> ExactDuty {
+  exact = curve.duty_at(temperature)
+  if is_held(exact, minimum) { ExactDuty { numerator: minimum, denominator: 1 } } else { exact }
+}
+
+pub proof fn fan_follows_the_highest_curve(
+  tables: [Table],
+  curves: [Curve],
+  minimum: u8,
+  readings: [u8],
+) {
+  require tables.size > 0, readings.size == tables.size, are_sound(tables, curves, minimum)
 
   spec duty = fan_duty(tables, readings)
   claim 0 <= duty <= 255
 
   // No curve is more than a step above the fan, and the highest is no more than a step below it.
-  claim every sensor, curve in curves { is_at_most(curve.duty_at(readings[sensor]), duty + 1) }
-  claim any sensor, curve in curves { is_at_least(curve.duty_at(readings[sensor]), duty - 1) }
+  claim every sensor, curve in curves {
+    is_at_most(wanted(curve, minimum, readings[sensor]), duty + 1)
+  }
+
+  claim any sensor, curve in curves {
+    is_at_least(wanted(curve, minimum, readings[sensor]), duty - 1)
+  }
 }
 
 proof fn never_falls_between(table: Table, cooler: u8, hotter: u8) {

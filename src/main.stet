@@ -34,7 +34,7 @@ claim before io.save(_, bytes) { is_safe_image(bytes, 0) and bytes.size <= image
 
 // The checks ran on these very bytes.
 claim before io.save(_, bytes) {
-  any checker.approve(_, _, approved) returned _ { approved == bytes }
+  any checker.approve(_, _, _, approved) returned _ { approved == bytes }
 }
 
 // The image never replaces its own curves.
@@ -94,7 +94,7 @@ spec fn is_image_for_file(bytes: [u8], source: cli.File) -> Bool {
     path == source.path()
       and curve_file.parse(text) returns curves
       and image.decode(bytes) returns tables
-      and are_sound(tables, curves)
+      and are_sound(tables, curves, 0)
       and every sensor, curve in curves { tables[sensor] == compiler.compile(curve) }
   }
 }
@@ -106,7 +106,7 @@ fn build_image(curves: [Curve]) -> Checked<List<u8>> fails checker.Rejection {
   claim succeeds
 
   tables = curves.map(curve => compiler.compile(curve))
-  checker.approve(curves, tables, image.encode(tables))
+  checker.approve(curves, 0, tables, image.encode(tables))
 }
 
 spec fn has_found_bad_curves(source: cli.File) -> Bool {
