@@ -1,30 +1,58 @@
 // Turns a curve into the segments that the controller can follow.
 import ./controller { Segment, Table }
-import ./curves { Curve, Point, is_in_order }
+import ./curves { Curve, ExactDuty, Point, Span, is_in_order }
 import ./guarantees { is_sound, is_within_one_step }
 
-// Each point starts a segment, so a slope's rounding error never carries past the next point.
-pub fn compile(curve: Curve) -> Table {
+pub fn compile(curve: Curve, minimum: u8) -> Table {
   claim never panics
   claim terminates
-  claim is_sound(result, curve, 0) by {
-    prove every temperature: u8 { is_sound_at(result, curve, temperature) } by {
-      compiled_table_is_sound_at(result, curve, temperature)
-    }
+  claim is_sound(result, curve, minimum)
+
+  match curve.held_span(minimum) {
+    some(held) => compile_held(curve, minimum, held)
+    none => compile_as_written(curve)
   }
+}
 
-  // Points are met exactly, so a fan that's meant to be off or at full speed really is.
-  claim every point in curve.points { result.duty_at(point.temperature) == point.duty }
-
+fn compile_as_written(curve: Curve) -> Table {
   points = curve.points
-  var segments = List.filled_by(points.size, index => segment_from(points, index))
-  if points[0].temperature > 0 {
-    segments.insert(0, Segment { start: 0, base: points[0].duty, slope: 0 })
-  }
+  var segments = segments_from(points)
+  if points[0].temperature > 0 { segments.insert(0, level(0, points[0].duty)) }
 
   // There are at most 256 segments, since each starts at a different temperature.
   proof temperatures_spread_out(points, points.size - 1)
   Table { name: curve.name, segments }
+}
+
+fn compile_held(curve: Curve, minimum: u8, held: Span) -> Table {
+  var segments = List<Segment>()
+  if held.first > 0 { segments.push(level(0, 0)) }
+  segments.push(level(held.first, minimum))
+  if held.last < 255 {
+    segments.append(segments_from(points_from(curve, held.last + 1)))
+  }
+
+  Table { name: curve.name, segments }
+}
+
+fn level(start: u8, duty: u8) -> Segment { Segment { start, base: duty, slope: 0 } }
+
+// The rest of a curve, as though it had a point at this temperature.
+fn points_from(curve: Curve, temperature: u8) -> List<Point> {
+  next = curve.points.find_where(point => point.temperature > temperature) else curve.points.size
+  [Point { temperature, duty: nearest_step(curve.duty_at(temperature)) }] + curve.points[next..]
+}
+
+// Halves are rounded up.
+fn nearest_step(exact: ExactDuty) -> u8 {
+  u8((2 * exact.numerator + exact.denominator) / (2 * exact.denominator))
+}
+
+// Each point starts a segment, so a slope's rounding error never carries past the next point.
+fn segments_from(points: [Point]) -> List<Segment> {
+  proved require is_in_order(points)
+
+  List.filled_by(points.size, index => segment_from(points, index))
 }
 
 fn segment_from(points: [Point], index: Size) -> Segment {

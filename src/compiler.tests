@@ -2,29 +2,78 @@ import ./helpers { curve_from_any, curve_of, model_duty, table_of }
 
 test "a curve's segments, worked by hand" {
   // 50 steps in 20 degrees is 2.5, and 165 in 30 is 5.5.
-  expect compile(curve_of([(30, 40), (50, 90), (80, 255)]))
+  expect compile(curve_of([(30, 40), (50, 90), (80, 255)]), 0)
     == table_of([(0, 40, 0), (30, 40, 0x0280), (50, 90, 0x0580), (80, 255, 0)])
 }
 
 test "a curve that starts at 0 needs no segment before its first point" {
-  expect compile(curve_of([(0, 77)])) == table_of([(0, 77, 0)])
+  expect compile(curve_of([(0, 77)]), 0) == table_of([(0, 77, 0)])
 }
 
 test "a slope is rounded to the nearest 256th" {
-  expect compile(curve_of([(0, 0), (3, 1), (6, 3)]))
+  expect compile(curve_of([(0, 0), (3, 1), (6, 3)]), 0)
     == table_of([(0, 0, 85), (3, 1, 171), (6, 3, 0)])
 }
 
 test "the steepest and the gentlest slopes fit" {
-  expect compile(curve_of([(254, 0), (255, 255)]))
+  expect compile(curve_of([(254, 0), (255, 255)]), 0)
     == table_of([(0, 0, 0), (254, 0, 0xff00), (255, 255, 0)])
-  expect compile(curve_of([(0, 0), (255, 1)])) == table_of([(0, 0, 1), (255, 1, 0)])
+  expect compile(curve_of([(0, 0), (255, 1)]), 0) == table_of([(0, 0, 1), (255, 1, 0)])
 }
 
 test "a compiled table stays close to a plain model" (first: (u8, u8), more: List<(u8, u8)>) {
   curve = curve_from_any(first, more)
-  table = compile(curve)
+  table = compile(curve, 0)
   for temperature in 0..=255 {
     expect (F64(table.duty_at(u8(temperature))) - model_duty(curve, u8(temperature))).abs() < 1.0
+  }
+}
+
+test "the held temperatures make one level segment, whatever points lie among or below them" {
+  expect compile(curve_of([(30, 40), (50, 90), (80, 255)]), 51)
+    == table_of([(0, 51, 0), (35, 53, 0x0277), (50, 90, 0x0580), (80, 255, 0)])
+  expect compile(curve_of([(10, 0), (20, 30), (30, 60), (40, 60), (50, 255)]), 60)
+    == table_of([(0, 0, 0), (11, 60, 0), (30, 60, 0), (40, 60, 0x1380), (50, 255, 0)])
+}
+
+test "a curve that never reaches the minimum is held through 255" {
+  expect compile(curve_of([(20, 0), (30, 0), (40, 10), (60, 50)]), 60)
+    == table_of([(0, 0, 0), (31, 60, 0)])
+  expect compile(curve_of([(9, 1)]), 255) == table_of([(0, 255, 0)])
+}
+
+test "the segment after the held ones starts at the nearest step, with halves up" {
+  // The curve is at 2.25, 4.5 and 6.75 at temperatures 1, 2 and 3.
+  curve = curve_of([(0, 0), (4, 9)])
+  expect compile(curve, 3) == table_of([(0, 0, 0), (1, 3, 0), (2, 5, 0x0200), (4, 9, 0)])
+  expect compile(curve, 5) == table_of([(0, 0, 0), (1, 5, 0), (3, 7, 0x0200), (4, 9, 0)])
+  expect compile(curve_of([(0, 1), (4, 10)]), 2) == table_of([(0, 2, 0), (1, 3, 597), (4, 10, 0)])
+  expect compile(curve_of([(0, 1), (255, 255)]), 255) == table_of([(0, 255, 0), (255, 255, 0)])
+}
+
+test "a curve that's never held gives the table that it would with no minimum" {
+  curve = curve_of([(20, 0), (35, 0), (37, 120)])
+  expect compile(curve, each(0, 1, 60))
+    == table_of([(0, 0, 0), (20, 0, 0), (35, 0, 0x3c00), (37, 120, 0)])
+}
+
+test "a held table stays close to a plain model" (
+  first: (u8, u8),
+  more: List<(u8, u8)>,
+  minimum: u8,
+) {
+  curve = curve_from_any(first, more)
+  table = compile(curve, minimum)
+  for temperature in 0..=255 {
+    duty = table.duty_at(u8(temperature))
+    written = model_duty(curve, u8(temperature))
+    if written == 0.0 {
+      expect duty == 0
+    } else if written < F64(minimum) - 0.001 {
+      // Floats are inexact, but a curve that's below a step is so by 1/255 or more.
+      expect duty == minimum
+    } else {
+      expect duty >= minimum and (F64(duty) - written).abs() < 1.0
+    }
   }
 }

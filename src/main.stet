@@ -95,7 +95,7 @@ spec fn is_image_for_file(bytes: [u8], source: cli.File) -> Bool {
       and curve_file.parse(text) returns curves
       and image.decode(bytes) returns tables
       and are_sound(tables, curves, 0)
-      and every sensor, curve in curves { tables[sensor] == compiler.compile(curve) }
+      and every sensor, curve in curves { tables[sensor] == compiler.compile(curve, 0) }
   }
 }
 
@@ -105,7 +105,7 @@ fn build_image(curves: [Curve]) -> Checked<List<u8>> fails checker.Rejection {
   // The checks never turn down curves that could be read.
   claim succeeds
 
-  tables = curves.map(curve => compiler.compile(curve))
+  tables = curves.map(curve => compiler.compile(curve, 0))
   checker.approve(curves, 0, tables, image.encode(tables))
 }
 
