@@ -1,5 +1,7 @@
-// Reads the text that describes the curves. It has a line for each sensor:
+// Reads the text that describes the curves. It has a line for each sensor, and may have one for the
+// fan:
 //
+//   minimum = 51
 //   cpu: 30=40 50=90 80=255  # temperature=duty
 import ./controller { Name }
 import ./curves { Curve, Point }
@@ -23,6 +25,9 @@ pub table FalseEnd    | mark: Str       | description: Str {
   next_file           | byte_order_mark | "a byte-order mark"
 }
 
+// The minimum is 0 if the file doesn't give one.
+pub data CurveFile { curves: List<Curve>, minimum: u8 }
+
 pub data Mistake { line_number: Int, problem: Problem }
 
 pub type Problem =
@@ -36,6 +41,9 @@ pub type Problem =
   | bad_point(Text)
   | out_of_order(before: Point, after: Point)
   | falling(before: Point, after: Point)
+  | bad_minimum(Text)
+  | repeated_minimum
+  | minimum_with_colon
 
 const name_rule =
   "A name starts with an ASCII letter or digit, and holds only those, plain spaces and _ - . /"
@@ -57,6 +65,13 @@ pub fn Problem.message(self) -> Text {
     :out_of_order(before, after) =>
       "temperatures have to rise, but {written(after)} comes after {written(before)}"
     :falling(before, after) => "the duty falls from {written(before)} to {written(after)}"
+    :bad_minimum(number) => {
+      found = if number.is_empty() { "nothing" } else { shown(number) }
+      "expected a duty from 0 to 255, as in minimum = 51, but found {found}"
+    }
+    :repeated_minimum => "the file already has a minimum"
+    :minimum_with_colon =>
+      "expected the fan's minimum, as in minimum = 51, or a sensor's points, as in 30=40 80=255"
   }
 }
 
@@ -66,14 +81,14 @@ fn described(char: Char) -> Text {
   if char is '!'..='~' { "'{char}'" } else { "U+{Int(char).hex(4).upper_ascii()}" }
 }
 
-pub fn parse(text: Str) -> List<Curve> fails Mistake {
-  // No sensor's line is skipped or misread, and every file that keeps to the syntax is accepted.
-  claim if succeeds { spells_curves(text, result) }
-  claim every curves: List<Curve> {
-    if spells_curves(text, curves) { succeeds and result == curves }
+pub fn parse(text: Str) -> CurveFile fails Mistake {
+  // No line is skipped or misread, and every file that keeps to the syntax is accepted.
+  claim if succeeds { spells_file(text, result) }
+  claim every file: CurveFile {
+    if spells_file(text, file) { succeeds and result == file }
   }
 
-  var curves = List<Curve>()
+  var curves = List<Curve>(), minimum: u8? = none
   lines = text.lines()
   for index, line in lines {
     invariant lines_spell_curves(lines[..index], curves)
@@ -92,6 +107,14 @@ pub fn parse(text: Str) -> List<Curve> fails Mistake {
     }
 
     if content.is_blank() { continue }
+    if content.cut('=') is (label, some(number)) and label.trim() == "minimum" {
+      if minimum is not none { fail Mistake { line_number, problem: :repeated_minimum } }
+      duty = parse_byte(number.trim())
+        else fail Mistake { line_number, problem: :bad_minimum(number.trim()) }
+      minimum = duty
+      continue
+    }
+
     proof next_sensor_line(lines, index)
     curve = parse_curve(content) catch problem { fail Mistake { line_number, problem } }
     if curves.any(earlier => earlier.name == curve.name) {
@@ -102,7 +125,7 @@ pub fn parse(text: Str) -> List<Curve> fails Mistake {
     curves.push(curve)
   }
 
-  curves
+  CurveFile { curves, minimum: minimum else 0 }
 }
 
 // One that has only blanks after it hides nothing.
@@ -128,7 +151,11 @@ fn parse_curve(line: Str) -> Curve fails Problem {
     invariant points.size <= words.size and _rest.remaining() == words[points.size..]
     invariant every index, point in points { spells_point(words[index], point) }
 
-    point = parse_point(word) else fail Problem.bad_point(word)
+    point = parse_point(word) else {
+      if name == "minimum" and not rest.has('=') { fail Problem.minimum_with_colon }
+      fail Problem.bad_point(word)
+    }
+
     if points.last() is some(before) {
       if point.temperature <= before.temperature { fail Problem.out_of_order(before, point) }
       if point.duty < before.duty { fail Problem.falling(before, point) }
@@ -152,13 +179,34 @@ pub fn parse_byte(digits: Str) -> u8? { u8.of(try digits.parse_digits(10)) }
 
 // The syntax, as the proofs see it.
 
-// Each line with content spells one curve, in order.
-pub spec fn spells_curves(text: Str, curves: [Curve]) -> Bool {
-  lines_spell_curves(text.lines(), curves)
+pub spec fn spells_file(text: Str, file: CurveFile) -> Bool {
+  lines_spell_curves(text.lines(), file.curves) and lines_spell_minimum(text.lines(), file.minimum)
 }
 
+// At most one line gives the minimum, which is 0 if none does.
+spec fn lines_spell_minimum(lines: [Str], minimum: u8) -> Bool {
+  (minimum == 0 or any line in lines { is_minimum_line(line) })
+    and (every line in lines {
+      if is_minimum_line(line) { spells_minimum(line, minimum) }
+    })
+    and every later in 0..lines.size {
+      every earlier in 0..later {
+        not (is_minimum_line(lines[earlier]) and is_minimum_line(lines[later]))
+      }
+    }
+}
+
+spec fn is_minimum_line(line: Str) -> Bool {
+  content_of(line).cut('=') is (label, some(_)) and label.trim() == "minimum"
+}
+
+spec fn spells_minimum(line: Str, minimum: u8) -> Bool {
+  content_of(line).cut('=').1 is some(number) and number.trim().parse_digits(10) == Int(minimum)
+}
+
+// Each other line with content spells one curve, in order.
 spec fn lines_spell_curves(lines: [Str], curves: [Curve]) -> Bool {
-  sensor_lines = with_content(lines)
+  sensor_lines = for_sensors(lines)
   curves.size == sensor_lines.size
     and curves.size <= 255
     and (every sensor, curve in curves { spells_curve(content_of(sensor_lines[sensor]), curve) })
@@ -166,8 +214,10 @@ spec fn lines_spell_curves(lines: [Str], curves: [Curve]) -> Bool {
     and every line in lines { not hides_a_line(line) }
 }
 
-spec fn with_content(lines: [Str]) -> [Str] {
-  lines.filter(line => not content_of(line).is_blank())
+spec fn for_sensors(lines: [Str]) -> [Str] { lines.filter(line => is_sensor_line(line)) }
+
+spec fn is_sensor_line(line: Str) -> Bool {
+  not content_of(line).is_blank() and not is_minimum_line(line)
 }
 
 spec fn content_of(line: Str) -> Str { line.trim_prefix("\u{feff}").cut('#').0 }
@@ -200,13 +250,13 @@ spec fn spells_point(word: [u8], point: Point) -> Bool {
     and duty.parse_digits(10) == Int(point.duty)
 }
 
-// A line with content comes right after the earlier ones, so it's the next sensor's.
+// A sensor's line comes right after the earlier ones, so it's the next sensor's.
 proof fn next_sensor_line(lines: [Str], index: Size) {
-  require index < lines.size, not content_of(lines[index]).is_blank()
+  require index < lines.size, is_sensor_line(lines[index])
 
-  spec sensor = with_content(lines[..index]).size
-  claim sensor < with_content(lines).size and with_content(lines)[sensor] == lines[index]
+  spec sensor = for_sensors(lines[..index]).size
+  claim sensor < for_sensors(lines).size and for_sensors(lines)[sensor] == lines[index]
 
-  prove with_content(lines)
-    == with_content(lines[..index]) + [lines[index]] + with_content(lines[index + 1..])
+  prove for_sensors(lines)
+    == for_sensors(lines[..index]) + [lines[index]] + for_sensors(lines[index + 1..])
 }

@@ -1,28 +1,30 @@
 import ./helpers { curve_from_any, curve_of }
 
+fn curves_in(text: Str) -> List<Curve> { parse(text).curves }
+
 fn mistake_in(text: Str) -> Text {
   _ = parse(text) catch mistake { return "{mistake.line_number}: {mistake.problem.message()}" }
   "none"
 }
 
 test "each line is a sensor's curve" {
-  expect parse("# Case fan\n\ncpu: 30=40 80=255  # loud\n  drive bay :\t0=0\n")
+  expect curves_in("# Case fan\n\ncpu: 30=40 80=255  # loud\n  drive bay :\t0=0\n")
     == [curve_of([(30, 40), (80, 255)]), Curve { ..curve_of([(0, 0)]), name: "drive bay" }]
-  expect parse("# nothing yet\n").is_empty()
+  expect curves_in("# nothing yet\n").is_empty()
 }
 
 test "a file from a Windows editor reads the same" {
-  expect parse("\u{feff}cpu: 30=40\r\n\r\n") == [curve_of([(30, 40)])]
+  expect curves_in("\u{feff}cpu: 30=40\r\n\r\n") == [curve_of([(30, 40)])]
 }
 
 test "a byte-order mark from joining two files isn't part of a name" {
-  expect parse("\u{feff}gpu: 0=9\r\n\u{feff}cpu: 30=40\r\n")[1] == curve_of([(30, 40)])
+  expect curves_in("\u{feff}gpu: 0=9\r\n\u{feff}cpu: 30=40\r\n")[1] == curve_of([(30, 40)])
   expect mistake_in("\u{feff}cpu: 0=9\r\n\u{feff}cpu: 30=40\r\n") == "2: cpu already has a curve"
 }
 
 test "a curve that's written out reads back" (first: (u8, u8), more: List<(u8, u8)>) {
   curve = curve_from_any(first, more)
-  expect parse("cpu: {curve.points.map(point => written(point)).join(" ")}") == [curve]
+  expect curves_in("cpu: {curve.points.map(point => written(point)).join(" ")}") == [curve]
 }
 
 test "a point is two bytes, in digits" {
@@ -59,7 +61,7 @@ test "a mistake is reported with its line" {
 
 test "255 sensors fit, and no more" {
   lines = List.filled_by(256, number => "sensor {number}: 0=0")
-  expect parse(lines[..255].join("\n")).size == 255
+  expect curves_in(lines[..255].join("\n")).size == 255
   expect mistake_in(lines.join("\n")) == "256: an image holds at most 255 sensors"
 }
 
@@ -73,7 +75,7 @@ test "a comment can't hide the lines after a lone carriage return" {
   problem = "a comment runs past a carriage return, but lines have to end with LF or CR LF"
   expect mistake_in("cpu: 30=40 # loud\rgpu: 0=255\r") == "1: {problem}"
   expect mistake_in("cpu: 30=40\n#\rgpu: 0=255\n") == "2: {problem}"
-  expect parse("cpu: 30=40 # loud{each("\r", "\r\n", "\r\r\n")}") == [curve_of([(30, 40)])]
+  expect curves_in("cpu: 30=40 # loud{each("\r", "\r\n", "\r\r\n")}") == [curve_of([(30, 40)])]
 }
 
 test "a comment can't hide a sensor after any other kind of line end" {
@@ -87,7 +89,7 @@ test "a comment can't hide a sensor after any other kind of line end" {
   )
   expect mistake_in("cpu: 30=40 # loud{end}gpu: 0=255\n")
     == "1: a comment runs past {words}, but lines have to end with LF or CR LF"
-  expect parse("cpu: 30=40 # loud{end}\r\n") == [curve_of([(30, 40)])]
+  expect curves_in("cpu: 30=40 # loud{end}\r\n") == [curve_of([(30, 40)])]
 }
 
 // However a line was ended, by a program or by joining two files.
@@ -117,7 +119,7 @@ test "however its lines end, a file gives all its sensors or is refused" (lines:
     text.add(line.ending.text)
   }
 
-  curves = parse(text) catch _ {
+  curves = curves_in(text) catch _ {
     expect lines.any(line => line.ending is not :lf | :cr_lf)
     return
   }
@@ -175,7 +177,7 @@ test "a name is refused for its first character that's at fault" {
 }
 
 fn has_name(name: Str) -> Bool {
-  curves = parse("{name}: 0=9") catch _ { return false }
+  curves = curves_in("{name}: 0=9") catch _ { return false }
   curves.size == 1 and curves[0].name == name
 }
 
@@ -192,4 +194,59 @@ test "a name starts with a letter or a digit, and may go on with spaces and four
 
 test "a point that only looks right is shown with what's hidden in it" {
   expect mistake_in("cpu: 30=40\u{200b}").ends_with(`but found "30=40\u{200b}"`)
+}
+
+test "the minimum may come before, among or after the sensors" {
+  line = each("minimum = 51", "minimum=51", " \tminimum\t=  051 # a=b: c", "\u{feff}minimum =51\r")
+  var lines: List<Text> = ["cpu: 30=40", "gpu: 0=9"]
+  expected = CurveFile { curves: curves_in(lines.join("\n")), minimum: 51 }
+  lines.insert(each(0..=2), line)
+  expect parse(lines.join("\n")) == expected
+}
+
+test "the minimum is any byte, and 0 if no line gives it" {
+  for duty in 0..=255 { expect parse("minimum = {duty}").minimum == duty }
+  expect parse("cpu: 30=40 # minimum = 51\n# minimum = 51").minimum == 0
+}
+
+test "a second minimum is refused, even if it agrees" {
+  expect mistake_in("minimum = {each(0, 51)}\ncpu: 30=40 80=255\nminimum = {each(0, 51)}")
+    == "3: the file already has a minimum"
+}
+
+test "a minimum with a missing or bad number is refused" {
+  problem = "expected a duty from 0 to 255, as in minimum = 51, but found"
+  expect mistake_in("cpu: 0=9\nminimum = # 51") == "2: {problem} nothing"
+  for number in ["256", "-1", "+51", "5.1", "20%", "5 1", "=51", "51 cpu: 0=9", "9".repeat(20)] {
+    expect mistake_in("cpu: 0=9\nminimum = {number}") == "2: {problem} {number}"
+  }
+}
+
+test "the minimum's line can't hide a sensor's" {
+  expect mistake_in("minimum = 51\rcpu: 0=9").ends_with(`but found "51\u{d}cpu: 0=9"`)
+  expect mistake_in("minimum = 51 # slow\rcpu: 0=9").starts_with("1: a comment runs past")
+}
+
+test "a line that's only like the minimum's is refused" {
+  expect mistake_in(each("minimum 51", "minimum", "Minimum = 51", "minimum2 = 51", "min = 51"))
+    == "1: expected a sensor and its points, as in cpu: 30=40 80=255"
+  expect mistake_in(each("minimum: 51", " minimum :51 # a=b", "minimum: 20 %"))
+    == "1: expected the fan's minimum, as in minimum = 51, or a sensor's points, as in 30=40 80=255"
+}
+
+test "a sensor may be named minimum" {
+  expect parse("minimum: 0=9\nminimum = 51")
+    == CurveFile { curves: [Curve { ..curve_of([(0, 9)]), name: "minimum" }], minimum: 51 }
+  expect mistake_in("minimum: 0=9 51")
+    == "1: expected temperature=duty, both whole numbers from 0 to 255, but found 51"
+}
+
+test "the minimum doesn't count as a sensor" {
+  var lines = List.filled_by(255, number => "sensor {number}: 0=0")
+  lines.insert(each(0, 255), "minimum = 51")
+  expect curves_in(lines.join("\n")).size == 255
+}
+
+test "points mustn't fall, even below the minimum" {
+  expect mistake_in("minimum = 51\ncpu: 30=40 50=39") == "2: the duty falls from 30=40 to 50=39"
 }

@@ -8,8 +8,7 @@ import system
 import ./checker { Checked }
 import ./compiler
 import ./controller { Table }
-import ./curve_file
-import ./curves { Curve }
+import ./curve_file { CurveFile }
 import ./guarantees { are_safe, are_sound }
 import ./image
 import ./names
@@ -29,8 +28,14 @@ claim before io.save(_, bytes) {
   image.decode(bytes) returns tables and every table in tables { names.is_allowed(table.name) }
 }
 
-// What's saved is an image that `decode` accepts.
+// What's saved is an image that `decode` accepts, with no minimum or with that of its curves.
 claim before io.save(_, bytes) { is_safe_image(bytes, 0) and bytes.size <= image.max_size }
+
+claim before io.save(_, bytes) {
+  every io.read_text(_, _) returned text {
+    curve_file.parse(text) returns file and is_safe_image(bytes, file.minimum)
+  }
+}
 
 // The checks ran on these very bytes.
 claim before io.save(_, bytes) {
@@ -92,26 +97,28 @@ type Failure = refused(Text) | cannot_start(Text) | write_failed(Text) | pipe_cl
 spec fn is_image_for_file(bytes: [u8], source: cli.File) -> Bool {
   any io.read_text(path, _) returned text {
     path == source.path()
-      and curve_file.parse(text) returns curves
+      and curve_file.parse(text) returns file
       and image.decode(bytes) returns tables
-      and are_sound(tables, curves, 0)
-      and every sensor, curve in curves { tables[sensor] == compiler.compile(curve, 0) }
+      and are_sound(tables, file.curves, file.minimum)
+      and every sensor, curve in file.curves {
+        tables[sensor] == compiler.compile(curve, file.minimum)
+      }
   }
 }
 
-fn build_image(curves: [Curve]) -> Checked<List<u8>> fails checker.Rejection {
-  require 1 <= curves.size <= image.max_sensors
+fn build_image(file: CurveFile) -> Checked<List<u8>> fails checker.Rejection {
+  require 1 <= file.curves.size <= image.max_sensors
 
   // The checks never turn down curves that could be read.
   claim succeeds
 
-  tables = curves.map(curve => compiler.compile(curve, 0))
-  checker.approve(curves, 0, tables, image.encode(tables))
+  tables = file.curves.map(curve => compiler.compile(curve, file.minimum))
+  checker.approve(file.curves, file.minimum, tables, image.encode(tables))
 }
 
 spec fn has_found_bad_curves(source: cli.File) -> Bool {
   (any io.read_text(path, _) returned text {
-    path == source.path() and not (curve_file.parse(text) returns curves and curves.size > 0)
+    path == source.path() and not (curve_file.parse(text) returns file and file.curves.size > 0)
   }) or any io.read_text(path, _) failed e { path == source.path() and e.reason is :too_large }
 }
 
@@ -132,12 +139,12 @@ fn compile_file(source: cli.File, out: cli.File) fails Failure {
     fail Failure.refused("{source.text()}: it's too large: a curves file may have {limit}")
   }
 
-  curves = curve_file.parse(text) catch mistake {
+  file = curve_file.parse(text) catch mistake {
     fail Failure.refused("{source.text()}:{mistake.line_number}: {mistake.problem.message()}")
   }
 
-  if curves.is_empty() { fail Failure.refused("{source.text()}: it has no curves") }
-  checked = build_image(curves) catch rejection {
+  if file.curves.is_empty() { fail Failure.refused("{source.text()}: it has no curves") }
+  checked = build_image(file) catch rejection {
     fail Failure.refused("the image failed its checks: {rejection.message()}")
   }
 

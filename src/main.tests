@@ -320,3 +320,79 @@ test "--minimum takes a duty that's written as in a point, and only for decode" 
     expect read_file_bytes("fan.bin") is none
   })
 }
+
+test "an image that's built with a minimum passes a review for that fan" with scenarios {
+  listing = """
+    sensor  from   to  base    Q8.8  slope  reaches
+    cpu        0   34    51  0x0000  0.000       51
+    cpu       35   49    53  0x0277  2.465       88
+    cpu       50   79    90  0x0580  5.500      250
+    cpu       80  255   255  0x0000  0.000      255
+    drive      0   35     0  0x0000  0.000        0
+    drive     36   41    51  0x0000  0.000       51
+    drive     42   54    56  0x0814  8.078      153
+    drive     55  255   161  0x0000  0.000      161
+
+    """
+  with_tool(() => {
+    write_file("c.txt", "minimum = 51\ncpu:   30=40 50=90 80=255\ndrive: 35=0  55=161\n")
+    expect run_command("compile c.txt -o f.bin") == CommandResult {}
+    expect run_command("decode f.bin --minimum 51") == CommandResult { stdout: listing }
+    expect run_command("decode f.bin --minimum 52").exit_code == 1
+  })
+}
+
+test "the minimum becomes part of every curve" with scenarios {
+  text = "weak: 20=0 30=0 40=10 60=50\nsteps: 10=0 20=30 30=60 40=60 50=255\njump: 35=0 37=120\n"
+    + "slow: 0=0 255=100\nminimum: 0=0\nminimum=60  # from the data sheet\n"
+  listing = """
+    sensor   from   to  base    Q8.8   slope  reaches
+    weak        0   30     0  0x0000   0.000        0
+    weak       31  255    60  0x0000   0.000       60
+    steps       0   10     0  0x0000   0.000        0
+    steps      11   29    60  0x0000   0.000       60
+    steps      30   39    60  0x0000   0.000       60
+    steps      40   49    60  0x1380  19.500      236
+    steps      50  255   255  0x0000   0.000      255
+    jump        0   34     0  0x0000   0.000        0
+    jump       35   36     0  0x3c00  60.000       60
+    jump       37  255   120  0x0000   0.000      120
+    slow        0    0     0  0x0000   0.000        0
+    slow        1  152    60  0x0000   0.000       60
+    slow      153  254    60  0x0064   0.391       99
+    slow      255  255   100  0x0000   0.000      100
+    minimum     0  255     0  0x0000   0.000        0
+
+    """
+  with_tool(() => {
+    write_file("c.txt", text)
+    expect run_command("compile c.txt -o f.bin") == CommandResult {}
+    expect run_command("decode f.bin") == CommandResult { stdout: listing }
+  })
+}
+
+test "a minimum of 0 gives the same image as none" with scenarios {
+  with_tool(() => {
+    write_file("zero.txt", "minimum = 0\n{case_curves}")
+    expect run_command("compile case.txt -o a.bin") == CommandResult {}
+    expect run_command("compile zero.txt -o b.bin") == CommandResult {}
+    expect read_file_bytes("a.bin") == read_file_bytes("b.bin")
+  })
+}
+
+test "a mistake in the minimum is reported, and nothing is written" with scenarios {
+  (text, message) = each(
+    ("minimum = 51\ncpu: 30=40 80=255\nminimum = 51\n", "c.txt:3: the file already has a minimum"),
+    (
+      "minimum: 51\ncpu: 30=40 80=255\n",
+      "c.txt:1: expected the fan's minimum, as in minimum = 51, or a sensor's points, as in "
+        + "30=40 80=255",
+    ),
+    ("minimum = 51\n", "c.txt: it has no curves"),
+  )
+  with_tool(() => {
+    write_file("c.txt", text)
+    expect run_command("compile c.txt -o f.bin") == failure(1, message)
+    expect read_file_bytes("f.bin") is none
+  })
+}
