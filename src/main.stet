@@ -126,6 +126,9 @@ fn compile_file(source: cli.File, out: cli.File) fails Failure {
   claim succeeds == (io.save returned _)
   claim io.save.calls.size <= 1
 
+  // A build that fails reports no sensor as held.
+  claim before Log.line(_) { io.save returned _ }
+
   // Curves that can be parsed are never refused, unless their file is too large.
   claim if fails :refused(_) { has_found_bad_curves(source) }
 
@@ -157,6 +160,16 @@ fn compile_file(source: cli.File, out: cli.File) fails Failure {
   }
 
   checker.save(out.path(), checked) catch e { fail Failure.write_failed("{e}") }
+  report_held(file)
+}
+
+// The image is saved by now, so it isn't a failure if these lines are lost.
+fn report_held(file: CurveFile) {
+  for curve in file.curves {
+    held = curve.held_span(file.minimum) else continue
+    name = names.shown(curve.name)
+    report("{name} is held at {file.minimum} for temperatures {held.first} to {held.last}")
+  }
 }
 
 spec fn is_safe_image(bytes: [u8], minimum: u8) -> Bool {
@@ -280,5 +293,8 @@ fn main() -> u8 {
 }
 
 fn report_error(exit_code: u8, message: Str) -> u8 {
-  io.report(exit_code, "fanimage: {system.unquoted_line(message)}")
+  report(message)
+  exit_code
 }
+
+fn report(message: Str) { Log.line("fanimage: {system.unquoted_line(message)}") }

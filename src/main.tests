@@ -322,6 +322,11 @@ test "--minimum takes a duty that's written as in a point, and only for decode" 
 }
 
 test "an image that's built with a minimum passes a review for that fan" with scenarios {
+  held = """
+    fanimage: cpu is held at 51 for temperatures 0 to 34
+    fanimage: drive is held at 51 for temperatures 36 to 41
+
+    """
   listing = """
     sensor  from   to  base    Q8.8  slope  reaches
     cpu        0   34    51  0x0000  0.000       51
@@ -336,7 +341,7 @@ test "an image that's built with a minimum passes a review for that fan" with sc
     """
   with_tool(() => {
     write_file("c.txt", "minimum = 51\ncpu:   30=40 50=90 80=255\ndrive: 35=0  55=161\n")
-    expect run_command("compile c.txt -o f.bin") == CommandResult {}
+    expect run_command("compile c.txt -o f.bin") == CommandResult { stderr: held }
     expect run_command("decode f.bin --minimum 51") == CommandResult { stdout: listing }
     expect run_command("decode f.bin --minimum 52").exit_code == 1
   })
@@ -345,6 +350,12 @@ test "an image that's built with a minimum passes a review for that fan" with sc
 test "the minimum becomes part of every curve" with scenarios {
   text = "weak: 20=0 30=0 40=10 60=50\nsteps: 10=0 20=30 30=60 40=60 50=255\njump: 35=0 37=120\n"
     + "slow: 0=0 255=100\nminimum: 0=0\nminimum=60  # from the data sheet\n"
+  held = """
+    fanimage: weak is held at 60 for temperatures 31 to 255
+    fanimage: steps is held at 60 for temperatures 11 to 29
+    fanimage: slow is held at 60 for temperatures 1 to 152
+
+    """
   listing = """
     sensor   from   to  base    Q8.8   slope  reaches
     weak        0   30     0  0x0000   0.000        0
@@ -366,7 +377,7 @@ test "the minimum becomes part of every curve" with scenarios {
     """
   with_tool(() => {
     write_file("c.txt", text)
-    expect run_command("compile c.txt -o f.bin") == CommandResult {}
+    expect run_command("compile c.txt -o f.bin") == CommandResult { stderr: held }
     expect run_command("decode f.bin") == CommandResult { stdout: listing }
   })
 }
@@ -394,5 +405,18 @@ test "a mistake in the minimum is reported, and nothing is written" with scenari
     write_file("c.txt", text)
     expect run_command("compile c.txt -o f.bin") == failure(1, message)
     expect read_file_bytes("f.bin") is none
+  })
+}
+
+test "a sensor is reported as held only once its image is saved" with scenarios {
+  with_tool(() => {
+    write_file("c.txt", "minimum = 51\ndrive  bay: 35=0 37=100\n")
+    expect run_command("compile c.txt -o none/f.bin")
+      == failure(3, "\"none/f.bin\": no such file or folder")
+    expect run_command("compile c.txt -o c.txt")
+      == failure(2, "c.txt: the image would replace its own curves")
+    expect run_command("compile c.txt -o f.bin") == CommandResult {
+      stderr: "fanimage: \"drive  bay\" is held at 51 for temperatures 36 to 36\n",
+    }
   })
 }
