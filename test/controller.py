@@ -1,6 +1,7 @@
 #!/usr/bin/env python3
 # Plays the controller, from README.md's description alone, on images that the built program wrote.
 # It also writes images of its own, some of them unsafe, for the built program to judge.
+import math
 import os
 import random
 import struct
@@ -52,44 +53,84 @@ def exact(points, temperature):
     return points[-1][1]
 
 
+def nearest(value):
+    return math.floor(value + Fraction(1, 2))
+
+
+def segments_between(points):
+    slopes = [nearest(Fraction(256 * (high - low), right - left)) for (left, low), (right, high) in zip(points, points[1:])]
+    return [(*point, slope) for point, slope in zip(points, [*slopes, 0])]
+
+
+def expected_segments(points, held, minimum):
+    if not held:
+        return [(0, points[0][1], 0)] * (points[0][0] > 0) + segments_between(points)
+    segments = [(0, 0, 0)] * (held[0] > 0) + [(held[0], minimum, 0)]
+    after = held[-1] + 1
+    if after <= 255:
+        later = [point for point in points if point[0] > after]
+        segments += segments_between([(after, nearest(exact(points, after))), *later])
+    return segments
+
+
 def random_curve(size):
     return list(zip(sorted(random.sample(range(256), size)), sorted(random.choices(range(256), k=size))))
 
 
-def try_curves(curves):
+def try_curves(curves, minimum=None):
     with open("curves.txt", "w") as file:
         for name, points in curves.items():
             print(f"{name}:", *(f"{point[0]}={point[1]}" for point in points), file=file)
-    run("compile", "curves.txt", "-o", "fan.bin")
+        if minimum is not None:
+            print(f"minimum = {minimum}", file=file)
+    minimum = minimum or 0
+    command = [os.environ["PROGRAM"], "compile", "curves.txt", "-o", "fan.bin"]
+    result = subprocess.run(command, check=True, capture_output=True, text=True)
     with open("fan.bin", "rb") as file:
         tables = load(file.read())
     assert list(tables) == list(curves)
+
+    wanted, reports = {}, ""
+    for name, points in curves.items():
+        written = [exact(points, temperature) for temperature in range(256)]
+        held = [temperature for temperature in range(256) if 0 < written[temperature] < minimum]
+        wanted[name] = [minimum if 0 < value < minimum else value for value in written]
+        assert tables[name] == expected_segments(points, held, minimum), (points, minimum)
+        if held:
+            reports += f"fanimage: {name} is held at {minimum} for temperatures {held[0]} to {held[-1]}\n"
+    assert (result.stdout, result.stderr) == ("", reports)
 
     listed = [line.split() for line in run("decode", "fan.bin").splitlines()[1:]]
     assert [(row[0], int(row[1]), int(row[3]), int(row[4], 16)) for row in listed] == [
         (name, *segment) for name, segments in tables.items() for segment in segments
     ]
 
-    rows = run("decode", "fan.bin", "--duties").splitlines()[1:]
+    rows = run("decode", "fan.bin", "--duties", "--minimum", str(minimum)).splitlines()[1:]
     previous = 0
     for temperature in range(256):
         duties = [duty(segments, temperature) for segments in tables.values()]
         fan = max(duties)
         assert previous <= fan <= 255
-        assert abs(fan - max(exact(points, temperature) for points in curves.values())) <= 1
-        for asked, points in zip(duties, curves.values()):
-            assert abs(asked - exact(points, temperature)) <= 1
+        assert abs(fan - max(values[temperature] for values in wanted.values())) <= 1
+        for asked, values in zip(duties, wanted.values()):
+            assert abs(asked - values[temperature]) <= 1
+            assert not 0 < asked < minimum
         assert list(map(int, rows[temperature].split())) == [temperature, *duties, fan]
         previous = fan
 
 
-def first_fault(tables):
+def first_fault(tables, minimum):
     for name, segments in tables.items():
         for temperature in range(256):
             if duty(segments, temperature) > 255:
                 return f"the duty of {name} goes past 255 at temperature {temperature}"
             if temperature > 0 and duty(segments, temperature) < duty(segments, temperature - 1):
                 return f"the duty of {name} falls at temperature {temperature}"
+    for name, segments in tables.items():
+        for temperature in range(256):
+            asked = duty(segments, temperature)
+            if 0 < asked < minimum:
+                return f"the duty of {name} is {asked} at temperature {temperature}, which is below the minimum of {minimum}"
     return None
 
 
@@ -100,11 +141,12 @@ def random_segments():
 
 
 # Has decode judge an image that it didn't write, and returns whether that was safe.
-def try_foreign(tables):
+def try_foreign(tables, minimum=0):
     save(tables.items())
-    fault = first_fault(tables)
+    fault = first_fault(tables, minimum)
     expected = (1, f"fanimage: foreign.bin: {fault}\n") if fault else (0, "")
-    for flags in [], ["--duties"]:
+    option = ["--minimum", str(minimum)] if minimum else []
+    for flags in option, [*option, "--duties"]:
         command = [os.environ["PROGRAM"], "decode", "foreign.bin", *flags]
         result = subprocess.run(command, capture_output=True, encoding="utf-8")
         assert (result.returncode, result.stderr) == expected, (tables, flags, result.stderr)
@@ -126,6 +168,36 @@ assert verdicts == {True, False}
 level = {f"sensor{number}": [(0, 9, 0)] for number in range(254)}
 assert try_foreign({**level, "last": [(0, 9, 0), (255, 9, 0)]})
 assert not try_foreign({**level, "last": [(0, 9, 0), (255, 8, 0)]})
+
+# With a minimum. Half of these curves start at 0, so that the fan can stop.
+for _ in range(60):
+    curves = {f"sensor{number}": random_curve(random.randint(1, 6)) for number in range(8)}
+    for points in list(curves.values())[::2]:
+        points[0] = (points[0][0], 0)
+    try_curves(curves, random.choice([0, 1, 255, *random.sample(range(256), 5)]))
+
+# The largest image again, with every sensor held at temperature 1.
+try_curves({f"{number:0255}": [(temperature, temperature) for temperature in range(256)] for number in range(255)}, 2)
+assert os.path.getsize("fan.bin") == 326_919
+
+verdicts = {try_foreign({name: random_segments() for name in ["cpu", "gpu"]}, random.randrange(256)) for _ in range(60)}
+assert verdicts == {True, False}
+assert try_foreign({**level, "last": [(0, 0, 0), (255, 9, 0)]}, 9)
+assert not try_foreign({**level, "last": [(0, 0, 0), (255, 8, 0)]}, 9)
+
+# Losing the lines about held sensors doesn't fail a build, and losing a listing doesn't hide a stall.
+reader, closed_pipe = os.pipe()
+os.close(reader)
+full_disk = [os.open("/dev/full", os.O_WRONLY)] if os.access("/dev/full", os.W_OK) else []
+for lost in closed_pipe, *full_disk:
+    command = [os.environ["PROGRAM"], "compile", "/dev/stdin", "-o", "held.bin"]
+    result = subprocess.run(command, input=b"minimum = 51\ncpu: 0=9\ngpu: 0=9", stdout=subprocess.PIPE, stderr=lost)
+    assert (result.returncode, result.stdout) == (0, b"")
+    command = [os.environ["PROGRAM"], "decode", "held.bin", "--minimum", "52"]
+    result = subprocess.run(command, stdout=lost, stderr=subprocess.PIPE)
+    assert result.returncode == 1
+    assert result.stderr == b"fanimage: held.bin: the duty of cpu is 51 at temperature 0, which is below the minimum of 52\n"
+    os.remove("held.bin")
 
 # A reviewer who stops reading, as head does, is still told of a fault. This listing is 19 MB.
 full = [(f"{number:0255}", [(start, 9, 0) for start in range(256)]) for number in range(254)]
