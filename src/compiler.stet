@@ -1,20 +1,42 @@
 // Turns a curve into the segments that the controller can follow.
 import ./controller { Segment, Table }
-import ./curves { Curve, ExactDuty, Point, Span, is_in_order }
-import ./guarantees { is_sound, is_within_one_step }
+import ./curves {
+  Curve, ExactDuty, Point, Span, curve_never_falls, is_held, is_in_order, is_on_line,
+}
+import ./guarantees { is_accurate, is_sound, is_stalling }
 
 pub fn compile(curve: Curve, minimum: u8) -> Table {
   claim never panics
   claim terminates
-  claim is_sound(result, curve, minimum)
+  claim is_sound(result, curve, minimum) by {
+    prove every temperature: u8 { is_sound_at(result, curve, minimum, temperature) } by {
+      compiled_table_is_sound_at(result, curve, minimum, temperature)
+    }
+
+    sound_everywhere(result, curve, minimum)
+  }
 
   match curve.held_span(minimum) {
-    some(held) => compile_held(curve, minimum, held)
+    some(held) => {
+      prove held.last >= curve.points[0].temperature by {
+        prove is_held(curve.duty_at(held.last), minimum)
+        prove held.last == 255 or not is_held(curve.duty_at(held.last + 1), minimum)
+      }
+
+      compile_held(curve, minimum, held)
+    }
     none => compile_as_written(curve)
   }
 }
 
 fn compile_as_written(curve: Curve) -> Table {
+  claim result.name == curve.name
+  claim every temperature: u8 { is_followed_at(result, curve, temperature) } by {
+    if temperature >= curve.points[0].temperature {
+      rest_is_followed_at(result, curve, curve.points, temperature)
+    }
+  }
+
   points = curve.points
   var segments = segments_from(points)
   if points[0].temperature > 0 { segments.insert(0, level(0, points[0].duty)) }
@@ -25,11 +47,28 @@ fn compile_as_written(curve: Curve) -> Table {
 }
 
 fn compile_held(curve: Curve, minimum: u8, held: Span) -> Table {
+  proved require held.last >= curve.points[0].temperature
+
+  claim result.name == curve.name
+  claim every temperature: u8 {
+    if temperature <= held.last {
+      result.duty_at(temperature) == if temperature < held.first { 0 } else { minimum }
+    }
+  }
+
+  claim every temperature: u8 {
+    if temperature > held.last { is_followed_at(result, curve, temperature) }
+  } by {
+    rest_is_followed_at(result, curve, points_from(curve, held.last + 1), temperature)
+  }
+
   var segments = List<Segment>()
   if held.first > 0 { segments.push(level(0, 0)) }
   segments.push(level(held.first, minimum))
   if held.last < 255 {
-    segments.append(segments_from(points_from(curve, held.last + 1)))
+    points = points_from(curve, held.last + 1)
+    proof temperatures_spread_out(points, points.size - 1)
+    segments.append(segments_from(points))
   }
 
   Table { name: curve.name, segments }
@@ -39,12 +78,23 @@ fn level(start: u8, duty: u8) -> Segment { Segment { start, base: duty, slope: 0
 
 // The rest of a curve, as though it had a point at this temperature.
 fn points_from(curve: Curve, temperature: u8) -> List<Point> {
+  proved require temperature >= curve.points[0].temperature
+
+  claim is_in_order(result) and is_rest_of(result, curve) and result[0].temperature == temperature
+
   next = curve.points.find_where(point => point.temperature > temperature) else curve.points.size
   [Point { temperature, duty: nearest_step(curve.duty_at(temperature)) }] + curve.points[next..]
 }
 
 // Halves are rounded up.
 fn nearest_step(exact: ExactDuty) -> u8 {
+  require 0 <= exact.numerator <= 255 * exact.denominator
+
+  claim is_nearest(result, exact)
+  claim every duty: u8 {
+    if exact.numerator <= duty * exact.denominator { result <= duty }
+  }
+
   u8((2 * exact.numerator + exact.denominator) / (2 * exact.denominator))
 }
 
@@ -74,6 +124,20 @@ fn slope_between(from: Point, to: Point) -> u16 {
   u16((256 * rise + run / 2) / run)
 }
 
+pub proof fn minimum_only_changes_held_curves(curve: Curve, minimum: u8) {
+  require every temperature: u8 { not is_held(curve.duty_at(temperature), minimum) }
+
+  claim compile(curve, minimum) == compile(curve, 0)
+
+  prove curve.held_span(minimum) is none by {
+    if curve.held_span(minimum) is some(held) { prove is_held(curve.duty_at(held.first), minimum) }
+  }
+
+  prove curve.held_span(0) is none by {
+    if curve.held_span(0) is some(held) { prove is_held(curve.duty_at(held.first), 0) }
+  }
+}
+
 // The rest of this file is the proof of `compile`.
 
 proof fn temperatures_spread_out(points: [Point], index: Size) {
@@ -84,47 +148,130 @@ proof fn temperatures_spread_out(points: [Point], index: Size) {
   if index > 0 { temperatures_spread_out(points, index - 1) }
 }
 
-spec fn is_sound_at(table: Table, curve: Curve, temperature: u8) -> Bool {
+spec fn is_sound_at(table: Table, curve: Curve, minimum: u8, temperature: u8) -> Bool {
   duty = table.duty_at(temperature)
+  exact = curve.duty_at(temperature)
   0 <= duty <= 255
-    and is_within_one_step(duty, curve.duty_at(temperature))
+    and not is_stalling(duty, minimum)
+    and (if is_held(exact, minimum) { duty == minimum } else { is_close(duty, exact) })
+    and is_accurate(duty, exact, minimum)
     and (temperature == 255 or duty <= table.duty_at(temperature + 1))
 }
 
-// `climb` is what the controller adds to the base, `degrees` past the segment's start.
-proof fn line_is_followed(from: Point, to: Point, degrees: Int, slope: Int, climb: Int) {
-  require from.temperature < to.temperature, from.duty <= to.duty
-  require 0 <= degrees < to.temperature - from.temperature
-  require slope == slope_between(from, to), climb == (slope * degrees + 128) / 256
-
-  spec run = Int(to.temperature) - from.temperature
-  spec rise = Int(to.duty) - from.duty
-  claim (climb - 1) * run < rise * degrees < (climb + 1) * run
-  claim 0 <= climb <= rise
-
-  // The slope is rounded by at most half a 256th, and the climb by at most half a step.
-  prove -run <= 2 * (slope * run - 256 * rise) <= run
-  prove -128 * run <= (256 * climb - slope * degrees) * run <= 128 * run
+// Less than a step away, so a whole value is met exactly.
+spec fn is_close(duty: Int, exact: ExactDuty) -> Bool {
+  (duty - 1) * exact.denominator < exact.numerator < (duty + 1) * exact.denominator
 }
 
-// `lead` counts the level segment that comes before the first point, if there is one.
-proof fn compiled_table_is_sound_at(table: Table, curve: Curve, temperature: u8) {
-  spec points = curve.points
-  spec lead = if points[0].temperature > 0 { 1 } else { 0 }
+spec fn is_nearest(duty: Int, exact: ExactDuty) -> Bool {
+  -exact.denominator <= 2 * (duty * exact.denominator - exact.numerator) <= exact.denominator
+}
 
-  require table.segments.size == points.size + lead
-  require if lead == 1 {
-    table.segments[0] == Segment { start: 0, base: points[0].duty, slope: 0 }
-  }
+spec fn is_followed_at(table: Table, curve: Curve, temperature: u8) -> Bool {
+  is_close(table.duty_at(temperature), curve.duty_at(temperature))
+    and (temperature == 255 or table.duty_at(temperature) <= table.duty_at(temperature + 1))
+}
 
-  require every index in 0..points.size {
+// Whether the table's last segments are those of the points.
+spec fn ends_with_points(table: Table, points: [Point]) -> Bool {
+  lead = table.segments.size - points.size
+  lead >= 0 and is_in_order(points) and every index in 0..points.size {
     table.segments[index + lead] == segment_from(points, index)
   }
+}
 
-  claim is_sound_at(table, curve, temperature)
+// Whether the first point is a step that's nearest the curve, and the rest are all its later ones.
+spec fn is_rest_of(points: [Point], curve: Curve) -> Bool {
+  skipped = curve.points.size - points.size
+  points.size > 0
+    and skipped >= 0
+    and curve.points[skipped].temperature <= points[0].temperature
+    and is_nearest(points[0].duty, curve.duty_at(points[0].temperature))
+    and every index in 1..points.size { points[index] == curve.points[index + skipped] }
+}
 
+// The line rises by `rise` in `run` degrees. A segment covers the last `left` of them, and has
+// `gap` steps to go. `climb` is what the controller adds to its base, `degrees` past its start.
+proof fn errors_add_up(
+  run: Int,
+  rise: Int,
+  left: Int,
+  gap: Int,
+  slope: Int,
+  degrees: Int,
+  climb: Int,
+) {
+  require 0 <= degrees < left <= run <= 255, 0 <= gap <= 255, 0 <= rise <= 255
+  require slope == (256 * gap + left / 2) / left, climb == (slope * degrees + 128) / 256
+
+  // These are the errors in the base and in the duty, times `run`.
+  spec base_error = rise * left - gap * run
+  spec error = base_error + climb * run - rise * degrees
+
+  require -run <= 2 * base_error <= run
+
+  claim -run < error < run
+  claim 0 <= climb <= gap
+
+  // The slope is rounded by at most half a 256th, and the climb by at most half a step.
+  spec slope_error = slope * left - 256 * gap
+  spec climb_error = 256 * climb - slope * degrees
+  prove -left <= 2 * slope_error <= left
+  prove -128 <= climb_error <= 128
+
+  // The base's error fades along the segment faster than the slope's grows.
+  prove 256 * left * error
+    == 256 * base_error * (left - degrees) + climb_error * left * run + slope_error * degrees * run
+  prove -run * (left - degrees) <= 2 * base_error * (left - degrees) <= run * (left - degrees)
+  prove -128 * left * run <= climb_error * left * run <= 128 * left * run
+  prove -255 * degrees * run <= 2 * slope_error * degrees * run <= 255 * degrees * run
+  if degrees > 0 {
+    prove -256 * left * run < 256 * left * error < 256 * left * run
+  }
+}
+
+// `start` is on the line from one point to the next, but for its rounding.
+proof fn line_is_followed(
+  from: Point,
+  to: Point,
+  start: Point,
+  temperature: u8,
+  duty: Int,
+  at_start: ExactDuty,
+  exact: ExactDuty,
+) {
+  require from.temperature <= start.temperature <= temperature < to.temperature
+  require from.duty <= to.duty, start.duty <= to.duty
+  require is_on_line(at_start, from, to, start.temperature), is_nearest(start.duty, at_start)
+  require is_on_line(exact, from, to, temperature)
+  require duty
+    == start.duty + (slope_between(start, to) * (temperature - start.temperature) + 128) / 256
+
+  claim is_close(duty, exact) and duty <= to.duty
+
+  errors_add_up(
+    to.temperature - from.temperature,
+    to.duty - from.duty,
+    to.temperature - start.temperature,
+    to.duty - start.duty,
+    slope_between(start, to),
+    temperature - start.temperature,
+    duty - start.duty,
+  )
+}
+
+proof fn rest_is_followed_at(table: Table, curve: Curve, points: [Point], temperature: u8) {
+  require is_rest_of(points, curve), ends_with_points(table, points)
+  require points[0].temperature <= temperature
+
+  claim is_followed_at(table, curve, temperature)
+
+  spec lead = table.segments.size - points.size
+  spec skipped = curve.points.size - points.size
   spec next = points.find_where(point => point.temperature > temperature) else points.size
+  spec start = points[next - 1]
   spec segment = table.segments[next - 1 + lead]
+  prove segment == segment_from(points, next - 1)
   if next < points.size {
     prove table.segments[next + lead] == segment_from(points, next)
   }
@@ -133,13 +280,70 @@ proof fn compiled_table_is_sound_at(table: Table, curve: Curve, temperature: u8)
   prove segment.start <= temperature <= table.end_of(next - 1 + lead)
     and table.duty_at(temperature) == segment.duty_at(temperature)
 
-  if 0 < next < points.size {
+  prove is_nearest(start.duty, curve.duty_at(start.temperature))
+  if next < points.size {
+    prove points[next] == curve.points[next + skipped]
     line_is_followed(
-      points[next - 1],
+      curve.points[next - 1 + skipped],
       points[next],
-      temperature - segment.start,
-      segment.slope,
-      segment.duty_at(temperature) - segment.base,
+      start,
+      temperature,
+      segment.duty_at(temperature),
+      curve.duty_at(start.temperature),
+      curve.duty_at(temperature),
     )
+  }
+}
+
+proof fn compiled_table_is_sound_at(table: Table, curve: Curve, minimum: u8, temperature: u8) {
+  spec span = curve.held_span(minimum)
+
+  require every other: u8 {
+    if span is some(held) and other <= held.last {
+      table.duty_at(other) == if other < held.first { 0 } else { minimum }
+    } else {
+      is_followed_at(table, curve, other)
+    }
+  }
+
+  claim is_sound_at(table, curve, minimum, temperature)
+
+  spec exact = curve.duty_at(temperature)
+  spec duty = table.duty_at(temperature)
+  if span is some(held) and temperature <= held.last {
+    curve_never_falls(curve, held.last, minimum)
+    prove is_held(curve.duty_at(held.last), minimum)
+    prove if temperature < held.first { exact.numerator == 0 } else { is_held(exact, minimum) }
+
+    // The duty doesn't fall as it leaves the minimum.
+    if temperature == held.last and temperature < 255 {
+      prove not is_held(curve.duty_at(temperature + 1), minimum)
+      close_is_accurate(table.duty_at(temperature + 1), curve.duty_at(temperature + 1), minimum)
+    }
+  } else {
+    close_is_accurate(duty, exact, minimum)
+  }
+}
+
+proof fn close_is_accurate(duty: Int, exact: ExactDuty, minimum: u8) {
+  require is_close(duty, exact), not is_held(exact, minimum)
+  require 0 <= exact.numerator <= 255 * exact.denominator
+
+  claim 0 <= duty <= 255 and is_accurate(duty, exact, minimum)
+  claim exact.numerator == 0 or duty >= minimum
+}
+
+proof fn sound_everywhere(table: Table, curve: Curve, minimum: u8) {
+  require table.name == curve.name
+  require every temperature: u8 { is_sound_at(table, curve, minimum, temperature) }
+
+  claim is_sound(table, curve, minimum)
+
+  prove every point in curve.points {
+    is_stalling(point.duty, minimum) or table.duty_at(point.temperature) == point.duty
+  } by {
+    prove is_sound_at(table, curve, minimum, point.temperature)
+    prove curve.duty_at(point.temperature).numerator
+      == point.duty * curve.duty_at(point.temperature).denominator
   }
 }

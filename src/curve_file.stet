@@ -92,6 +92,8 @@ pub fn parse(text: Str) -> CurveFile fails Mistake {
   lines = text.lines()
   for index, line in lines {
     invariant lines_spell_curves(lines[..index], curves)
+    invariant (minimum is none) == (for_minimum(lines[..index]).size == 0)
+    invariant lines_spell_minimum(lines[..index], minimum else 0)
     invariant every whole: List<Curve> {
       if lines_spell_curves(lines, whole) {
         curves.size <= whole.size and curves == whole[..curves.size]
@@ -106,8 +108,11 @@ pub fn parse(text: Str) -> CurveFile fails Mistake {
       fail Mistake { line_number, problem: :runs_past(end) }
     }
 
-    if content.is_blank() { continue }
+    prove content == content_of(line)
+    prove for_minimum(lines[..index + 1])
+      == for_minimum(lines[..index]) + if is_for_minimum(content) { [line] } else { [] }
     if content.cut('=') is (label, some(number)) and label.trim() == "minimum" {
+      proof next_minimum_line(lines, index)
       if minimum is not none { fail Mistake { line_number, problem: :repeated_minimum } }
       duty = parse_byte(number.trim())
         else fail Mistake { line_number, problem: :bad_minimum(number.trim()) }
@@ -115,6 +120,7 @@ pub fn parse(text: Str) -> CurveFile fails Mistake {
       continue
     }
 
+    if content.is_blank() { continue }
     proof next_sensor_line(lines, index)
     curve = parse_curve(content) catch problem { fail Mistake { line_number, problem } }
     if curves.any(earlier => earlier.name == curve.name) {
@@ -185,23 +191,24 @@ pub spec fn spells_file(text: Str, file: CurveFile) -> Bool {
 
 // At most one line gives the minimum, which is 0 if none does.
 spec fn lines_spell_minimum(lines: [Str], minimum: u8) -> Bool {
-  (minimum == 0 or any line in lines { is_minimum_line(line) })
-    and (every line in lines {
-      if is_minimum_line(line) { spells_minimum(line, minimum) }
-    })
-    and every later in 0..lines.size {
-      every earlier in 0..later {
-        not (is_minimum_line(lines[earlier]) and is_minimum_line(lines[later]))
-      }
-    }
+  given = for_minimum(lines)
+  if given.size == 0 {
+    minimum == 0
+  } else {
+    given.size == 1 and spells_minimum(content_of(given[0]), minimum)
+  }
 }
 
-spec fn is_minimum_line(line: Str) -> Bool {
-  content_of(line).cut('=') is (label, some(_)) and label.trim() == "minimum"
+spec fn for_minimum(lines: [Str]) -> [Str] {
+  lines.filter(line => is_for_minimum(content_of(line)))
 }
 
-spec fn spells_minimum(line: Str, minimum: u8) -> Bool {
-  content_of(line).cut('=').1 is some(number) and number.trim().parse_digits(10) == Int(minimum)
+spec fn is_for_minimum(content: [u8]) -> Bool {
+  content.cut('=') is (label, some(_)) and label.trim() == "minimum".bytes
+}
+
+spec fn spells_minimum(content: [u8], minimum: u8) -> Bool {
+  content.cut('=').1 is some(number) and number.trim().parse_digits(10) == Int(minimum)
 }
 
 // Each other line with content spells one curve, in order.
@@ -214,10 +221,10 @@ spec fn lines_spell_curves(lines: [Str], curves: [Curve]) -> Bool {
     and every line in lines { not hides_a_line(line) }
 }
 
-spec fn for_sensors(lines: [Str]) -> [Str] { lines.filter(line => is_sensor_line(line)) }
+spec fn for_sensors(lines: [Str]) -> [Str] { lines.filter(line => is_for_sensor(line)) }
 
-spec fn is_sensor_line(line: Str) -> Bool {
-  not content_of(line).is_blank() and not is_minimum_line(line)
+spec fn is_for_sensor(line: Str) -> Bool {
+  not content_of(line).is_blank() and not is_for_minimum(content_of(line))
 }
 
 spec fn content_of(line: Str) -> Str { line.trim_prefix("\u{feff}").cut('#').0 }
@@ -252,11 +259,21 @@ spec fn spells_point(word: [u8], point: Point) -> Bool {
 
 // A sensor's line comes right after the earlier ones, so it's the next sensor's.
 proof fn next_sensor_line(lines: [Str], index: Size) {
-  require index < lines.size, is_sensor_line(lines[index])
+  require index < lines.size, is_for_sensor(lines[index])
 
   spec sensor = for_sensors(lines[..index]).size
   claim sensor < for_sensors(lines).size and for_sensors(lines)[sensor] == lines[index]
 
   prove for_sensors(lines)
     == for_sensors(lines[..index]) + [lines[index]] + for_sensors(lines[index + 1..])
+}
+
+proof fn next_minimum_line(lines: [Str], index: Size) {
+  require index < lines.size, is_for_minimum(content_of(lines[index]))
+
+  spec earlier = for_minimum(lines[..index]).size
+  claim earlier < for_minimum(lines).size and for_minimum(lines)[earlier] == lines[index]
+
+  prove for_minimum(lines)
+    == for_minimum(lines[..index]) + [lines[index]] + for_minimum(lines[index + 1..])
 }

@@ -26,13 +26,22 @@ spec fn is_whole(exact: ExactDuty, duty: Int) -> Bool {
 }
 
 // Whether this is the mean of the two duties, weighted by how near the temperature is to each.
-spec fn is_on_line(exact: ExactDuty, from: Point, to: Point, temperature: Int) -> Bool {
+pub spec fn is_on_line(exact: ExactDuty, from: Point, to: Point, temperature: Int) -> Bool {
   exact.denominator == to.temperature - from.temperature
     and exact.numerator
       == from.duty * (to.temperature - temperature) + to.duty * (temperature - from.temperature)
 }
 
 pub fn Curve.duty_at(self, temperature: u8) -> ExactDuty {
+  claim 0 <= result.numerator <= 255 * result.denominator
+  claim every point in @points {
+    if point.temperature == temperature { is_whole(result, point.duty) }
+  }
+
+  claim every point in @points {
+    if point.temperature > temperature { result.numerator <= point.duty * result.denominator }
+  }
+
   // It's level below its first point, and from its last one on.
   claim if temperature < @points[0].temperature { is_whole(result, @points[0].duty) }
   claim if temperature >= @points[@points.size - 1].temperature {
@@ -74,8 +83,16 @@ pub fn Curve.held_span(self, minimum: u8) -> Span? {
 
   var held: Span? = none
   for degrees in 0..256 {
+    invariant if held is some(span) { span.last == degrees - 1 }
+    invariant every cooler: u8 {
+      if cooler < degrees {
+        is_held(@duty_at(cooler), minimum) == (held is some(span) and span.first <= cooler)
+      }
+    }
+
     temperature = u8(degrees)
     exact = @duty_at(temperature)
+    proof curve_never_falls(self, temperature, minimum)
     if exact.numerator >= minimum * exact.denominator { break }
     if exact.numerator > 0 {
       held = Span { first: held?.first else temperature, last: temperature }
@@ -83,6 +100,59 @@ pub fn Curve.held_span(self, minimum: u8) -> Span? {
   }
 
   held
+}
+
+// Once a curve is above 0, or has reached a duty, it stays so.
+pub proof fn curve_never_falls(curve: Curve, temperature: u8, duty: u8) {
+  claim every hotter: u8 {
+    if temperature <= hotter {
+      keeps_up(curve.duty_at(temperature), curve.duty_at(hotter), duty)
+    }
+  } by {
+    never_falls_to(curve, temperature, hotter, duty)
+  }
+
+  claim every cooler: u8 {
+    if cooler <= temperature {
+      keeps_up(curve.duty_at(cooler), curve.duty_at(temperature), duty)
+    }
+  } by {
+    never_falls_to(curve, cooler, temperature, duty)
+  }
+}
+
+spec fn keeps_up(earlier: ExactDuty, later: ExactDuty, duty: Int) -> Bool {
+  (earlier.numerator <= 0 or later.numerator > 0)
+    and (earlier.numerator < duty * earlier.denominator
+      or later.numerator >= duty * later.denominator)
+}
+
+proof fn never_falls_to(curve: Curve, cooler: u8, hotter: u8, duty: u8) {
+  require cooler <= hotter
+
+  claim keeps_up(curve.duty_at(cooler), curve.duty_at(hotter), duty)
+
+  if cooler < hotter {
+    never_falls_to(curve, cooler, hotter - 1, duty)
+    next_degree_keeps_up(curve, hotter - 1, duty)
+  }
+}
+
+proof fn next_degree_keeps_up(curve: Curve, temperature: u8, duty: u8) {
+  require temperature < 255
+
+  claim keeps_up(curve.duty_at(temperature), curve.duty_at(temperature + 1), duty)
+
+  spec next =
+    curve.points.find_where(point => point.temperature > temperature) else curve.points.size
+  spec here = curve.duty_at(temperature)
+  spec there = curve.duty_at(temperature + 1)
+  if next < curve.points.size and curve.points[next].temperature == temperature + 1 {
+    prove is_whole(there, curve.points[next].duty)
+    prove here.numerator <= curve.points[next].duty * here.denominator
+  } else {
+    prove here.denominator == there.denominator and here.numerator <= there.numerator
+  }
 }
 
 // The parser is proved to accept every Curve, so the type mustn't ask for more than README.md does.
