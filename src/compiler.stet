@@ -18,9 +18,9 @@ pub fn compile(curve: Curve, minimum: u8) -> Table {
 
   match curve.held_span(minimum) {
     some(held) => {
+      // A curve is level up to its first point, so it can't stop being held before that.
       prove held.last >= curve.points[0].temperature by {
         prove is_held(curve.duty_at(held.last), minimum)
-        prove held.last == 255 or not is_held(curve.duty_at(held.last + 1), minimum)
       }
 
       compile_held(curve, minimum, held)
@@ -116,6 +116,8 @@ fn segment_from(points: [Point], index: Size) -> Segment {
 
 // The nearest Q8.8 slope. It's off by at most 1/512 of a step for each degree, which adds up to
 // less than half a step over any segment. The controller's rounding adds at most another half.
+// `errors_add_up` shows that a rounded base, after the held temperatures, still leaves it under
+// one.
 fn slope_between(from: Point, to: Point) -> u16 {
   require from.temperature < to.temperature, from.duty <= to.duty
 
@@ -225,9 +227,6 @@ proof fn errors_add_up(
   prove -run * (left - degrees) <= 2 * base_error * (left - degrees) <= run * (left - degrees)
   prove -128 * left * run <= climb_error * left * run <= 128 * left * run
   prove -255 * degrees * run <= 2 * slope_error * degrees * run <= 255 * degrees * run
-  if degrees > 0 {
-    prove -256 * left * run < 256 * left * error < 256 * left * run
-  }
 }
 
 // `start` is on the line from one point to the next, but for its rounding.
@@ -308,20 +307,14 @@ proof fn compiled_table_is_sound_at(table: Table, curve: Curve, minimum: u8, tem
 
   claim is_sound_at(table, curve, minimum, temperature)
 
-  spec exact = curve.duty_at(temperature)
-  spec duty = table.duty_at(temperature)
   if span is some(held) and temperature <= held.last {
     curve_never_falls(curve, held.last, minimum)
-    prove is_held(curve.duty_at(held.last), minimum)
-    prove if temperature < held.first { exact.numerator == 0 } else { is_held(exact, minimum) }
 
     // The duty doesn't fall as it leaves the minimum.
     if temperature == held.last and temperature < 255 {
       prove not is_held(curve.duty_at(temperature + 1), minimum)
       close_is_accurate(table.duty_at(temperature + 1), curve.duty_at(temperature + 1), minimum)
     }
-  } else {
-    close_is_accurate(duty, exact, minimum)
   }
 }
 
@@ -338,12 +331,4 @@ proof fn sound_everywhere(table: Table, curve: Curve, minimum: u8) {
   require every temperature: u8 { is_sound_at(table, curve, minimum, temperature) }
 
   claim is_sound(table, curve, minimum)
-
-  prove every point in curve.points {
-    is_stalling(point.duty, minimum) or table.duty_at(point.temperature) == point.duty
-  } by {
-    prove is_sound_at(table, curve, minimum, point.temperature)
-    prove curve.duty_at(point.temperature).numerator
-      == point.duty * curve.duty_at(point.temperature).denominator
-  }
 }

@@ -148,9 +148,11 @@ proof fn next_degree_keeps_up(curve: Curve, temperature: u8, duty: u8) {
   spec here = curve.duty_at(temperature)
   spec there = curve.duty_at(temperature + 1)
   if next < curve.points.size and curve.points[next].temperature == temperature + 1 {
+    // The next degree is a point, and the line up to it never passes its duty.
     prove is_whole(there, curve.points[next].duty)
     prove here.numerator <= curve.points[next].duty * here.denominator
   } else {
+    // Both are on the same line.
     prove here.denominator == there.denominator and here.numerator <= there.numerator
   }
 }
