@@ -21,8 +21,8 @@ None.
    version to the next. A minimum of 0 gives the same image as none.
 10. An image that's built with a minimum never asks for a duty above 0 and below it, whatever each
     sensor reads.
-11. `decode --minimum` never succeeds on an image in which any sensor asks for such a duty. It always
-    accepts one that `compile` wrote with that minimum.
+11. `decode --minimum` never succeeds on an image in which any sensor asks for such a duty. It
+    always accepts one that `compile` wrote with that minimum.
 
 ## Other rules
 - Each sensor has its own temperature and its own table, and each table is checked. So the rules
@@ -44,8 +44,8 @@ None.
   reported.
 - A line is the minimum's if what comes before its first `=` is `minimum`, in lower case. A second
   one is refused even if it agrees, or if the first is 0.
-- A sensor may be named `minimum`. If its line has words but no `=`, as in `minimum: 51`, the message
-  shows the right form of both kinds of line.
+- A sensor may be named `minimum`. If its line has words but no `=`, as in `minimum: 51`, the
+  message shows the right form of both kinds of line.
 - Each point starts a segment, even if it's in line with its neighbors, unless it's among or below a
   sensor's held temperatures.
 - A sensor that's held at one temperature is reported in the same words: `temperatures 36 to 36`.
@@ -58,8 +58,8 @@ None.
 - If an image's duties have no fault but two of its tables share a name, byte for byte, `decode`
   prints the listing, reports the name of the first table that repeats an earlier one, and exits
   with 1.
-- If an image has neither of those faults, `decode --minimum` reports the first table that asks for a
-  duty above 0 and below the minimum, at the lowest temperature where it does.
-- `--minimum` takes only digits, as a point does, so `051` is 51 and `+51` is a wrong command line. If
-  it's given twice, the last one counts, as with `--out`.
+- If an image has neither of those faults, `decode --minimum` reports the first table that asks for
+  a duty above 0 and below the minimum, at the lowest temperature where it does.
+- `--minimum` takes only digits, as a point does, so `051` is 51 and `+51` is a wrong command line.
+  If it's given twice, the last one counts, as with `--out`.
 - `decode` stops reading, and exits with 1, once a file is larger than any image (326,919 bytes).
