@@ -7,7 +7,7 @@ None.
 1. The fan never slows down because a sensor got hotter, at any temperature from 0 to 255.
 2. The fan's duty is within one step of the exact value of the highest curve, where a held sensor's
    curve counts as the minimum. A held sensor asks for exactly the minimum, and one whose curve is
-   at 0 asks for 0.
+   at 0 asks for 0. A percentage counts as exactly that share of 255, with no rounding.
 3. A duty never goes past 255, where a byte would wrap around and stop the fan.
 4. Decoding a written image gives back exactly the segments that were compiled.
 5. No image is written unless it has passed the checks, and a failed build never leaves part of one.
@@ -23,13 +23,21 @@ None.
     sensor reads.
 11. `decode --minimum` never succeeds on an image in which any sensor asks for such a duty. It
     always accepts one that `compile` wrote with that minimum.
+12. At a point where it isn't held, a sensor asks for the nearest step, with halves up. So it asks
+    for 0 at a point of 0%, and for 255 at a point of 100%.
+13. A curve whose percentages are all whole steps gives the same table as that curve in steps.
+14. A minimum that lies between two steps counts as the step above, in the file and in the option.
+15. A line that mixes percentages and steps is refused, even for a bare 0.
 
 ## Other rules
 - Each sensor has its own temperature and its own table, and each table is checked. So the rules
   above hold whether the sensors read alike or not.
 - A curve that falls is refused, even where a higher one hides the dip. If the other sensor were
   cold, the fan would slow down as this one got hotter.
-- A duty is a byte, from 0 (off) to 255 (full), and a step is 1 of those 255.
+- A duty in an image is a byte, from 0 (off) to 255 (full), and a step is 1 of those 255.
+- A message about points that fall, are out of order or mix the two forms gives each duty as it was
+  written, with any leading zeros. A point that mixes the forms is reported for that, even if it
+  also falls or is out of order.
 - A sensor's name is what comes before the colon, without the ASCII spaces around it. Two sensors
   can't share one, and upper and lower case differ.
 - A refused name's message gives the first character at fault, by its code if it isn't visible
@@ -48,6 +56,9 @@ None.
   message shows the right form of both kinds of line.
 - Each point starts a segment, even if it's in line with its neighbors, unless it's among or below a
   sensor's held temperatures.
+- A segment's slope aims at the next point's exact duty. If it would pass that point's step on the
+  way, a level segment at that step starts where it would. That only happens on the way to a point
+  between two steps, where there may be no one slope that keeps rules 1 and 2: `0=0% 225=4%`.
 - A sensor that's held at one temperature is reported in the same words: `temperatures 36 to 36`.
 - `compile` stops reading, writes nothing and exits with 1 once a file is larger than 4 MiB,
   whatever else is wrong with it.
@@ -60,6 +71,6 @@ None.
   with 1.
 - If an image has neither of those faults, `decode --minimum` reports the first table that asks for
   a duty above 0 and below the minimum, at the lowest temperature where it does.
-- `--minimum` takes only digits, as a point does, so `051` is 51 and `+51` is a wrong command line.
-  If it's given twice, the last one counts, as with `--out`.
+- `--minimum` takes a duty as a point does, so `051` and `020%` are 51, and `+51` or `101%` is a
+  wrong command line. If it's given twice, the last one counts, as with `--out`.
 - `decode` stops reading, and exits with 1, once a file is larger than any image (326,919 bytes).
