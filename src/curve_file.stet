@@ -4,7 +4,7 @@
 //   minimum = 51
 //   cpu: 30=40 50=90 80=255  # temperature=duty
 import ./controller { Name }
-import ./curves { Curve, Point }
+import ./curves { Curve, Point, Twentieths }
 import ./image { max_sensors }
 import ./names { Fault, first_fault, shown }
 
@@ -67,7 +67,8 @@ pub fn Problem.message(self) -> Text {
     :falling(before, after) => "the duty falls from {written(before)} to {written(after)}"
     :bad_minimum(number) => {
       found = if number.is_empty() { "nothing" } else { shown(number) }
-      "expected a duty from 0 to 255, as in minimum = 51, but found {found}"
+      "expected a duty from 0 to 255 or from 0% to 100%, as in minimum = 51 or minimum = 20%, "
+        + "but found {found}"
     }
     :repeated_minimum => "the file already has a minimum"
     :minimum_with_colon =>
@@ -114,7 +115,7 @@ pub fn parse(text: Str) -> CurveFile fails Mistake {
     if content.cut('=') is (label, some(number)) and label.trim() == "minimum" {
       proof next_minimum_line(lines, index)
       if minimum is not none { fail Mistake { line_number, problem: :repeated_minimum } }
-      duty = parse_byte(number.trim())
+      duty = parse_minimum(number.trim())
         else fail Mistake { line_number, problem: :bad_minimum(number.trim()) }
       minimum = duty
       continue
@@ -181,7 +182,22 @@ fn parse_point(word: Str) -> Point? {
   Point { temperature: try parse_byte(temperature), duty: try parse_byte(try duty) }
 }
 
-pub fn parse_byte(digits: Str) -> u8? { u8.of(try digits.parse_digits(10)) }
+// One that lies between two steps counts as the step above, since the fan needs at least that much.
+pub fn parse_minimum(text: Str) -> u8? {
+  claim every minimum: u8 { (result == minimum) == rounds_up_to(text, minimum) }
+
+  twentieths = try parse_duty(text)
+  u8(twentieths.ceil_div(20))
+}
+
+fn parse_duty(text: Str) -> Twentieths? {
+  match text.strip_suffix("%") {
+    some(percent) => Twentieths.of(51 * Int(try parse_byte(percent)))
+    none => 20 * Int(try parse_byte(text))
+  }
+}
+
+fn parse_byte(digits: Str) -> u8? { u8.of(try digits.parse_digits(10)) }
 
 // The syntax, as the proofs see it.
 
@@ -208,7 +224,16 @@ spec fn is_for_minimum(content: [u8]) -> Bool {
 }
 
 spec fn spells_minimum(content: [u8], minimum: u8) -> Bool {
-  content.cut('=').1 is some(number) and number.trim().parse_digits(10) == Int(minimum)
+  content.cut('=').1 is some(number) and rounds_up_to(number.trim(), minimum)
+}
+
+// The minimum is the lowest step that's at least the duty.
+spec fn rounds_up_to(duty: [u8], minimum: u8) -> Bool {
+  match duty.strip_suffix("%") {
+    some(digits) => digits.parse_digits(10) is some(percent)
+      and 100 * (minimum - 1) < 255 * percent <= 100 * minimum
+    none => duty.parse_digits(10) == Int(minimum)
+  }
 }
 
 // Each other line with content spells one curve, in order.

@@ -209,15 +209,25 @@ test "the minimum is any byte, and 0 if no line gives it" {
   expect parse("cpu: 30=40 # minimum = 51\n# minimum = 51").minimum == 0
 }
 
+test "a minimum in percent counts as the step above, unless it's a whole one" {
+  (text, steps) = each(("0%", 0), ("1%", 3), ("15%", 39), ("020%", 51), ("50%", 128), ("100%", 255))
+  expect parse("minimum = {text}  # from the data sheet").minimum == steps
+}
+
 test "a second minimum is refused, even if it agrees" {
   expect mistake_in("minimum = {each(0, 51)}\ncpu: 30=40 80=255\nminimum = {each(0, 51)}")
     == "3: the file already has a minimum"
 }
 
 test "a minimum with a missing or bad number is refused" {
-  problem = "expected a duty from 0 to 255, as in minimum = 51, but found"
+  problem = "expected a duty from 0 to 255 or from 0% to 100%, as in minimum = 51 or "
+    + "minimum = 20%, but found"
   expect mistake_in("cpu: 0=9\nminimum = # 51") == "2: {problem} nothing"
-  for number in ["256", "-1", "+51", "5.1", "20%", "5 1", "=51", "51 cpu: 0=9", "9".repeat(20)] {
+  for number in ["256", "-1", "+51", "5.1", "101%", "5 1", "=51", "51 cpu: 0=9", "9".repeat(20)] {
+    expect mistake_in("cpu: 0=9\nminimum = {number}") == "2: {problem} {number}"
+  }
+
+  for number in ["%", "20 %", "12.5%", "20%%", "%20", "+20%", "-0%", "256%", "{"9".repeat(20)}%"] {
     expect mistake_in("cpu: 0=9\nminimum = {number}") == "2: {problem} {number}"
   }
 }

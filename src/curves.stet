@@ -1,6 +1,10 @@
 // A sensor's fan curve, as its builder meant it: straight lines between points, with no rounding.
 import ./names { AllowedName, is_allowed }
 
+// A duty as it was written, in twentieths of a step. That's exact for percentages too, since 1% of
+// 255 is 51 twentieths.
+pub type Twentieths = Int where 0 <= it <= 20 * 255
+
 pub data Point { temperature: u8, duty: u8 }
 
 pub data Curve { name: AllowedName, points: List<Point> } where points.size > 0, is_in_order(points)

@@ -72,7 +72,7 @@ data Decode {
   minimum: Duty = Duty { steps: 0 },  // refuse an image that asks for a duty above 0 and below this
 }
 
-// A duty that's written as in a curves file. A plain u8 would take a sign too.
+// A minimum that's written as in a curves file, in steps or in percent.
 data Duty { steps: u8 }
 
 Duty is Shown {
@@ -80,9 +80,9 @@ Duty is Shown {
 }
 
 Duty is FromText {
-  misfit = "has to be a whole number from 0 to 255"
+  misfit = "has to be a whole number from 0 to 255, or a percentage from 0% to 100%"
 
-  fn read(text: Str) -> Duty? { Duty { steps: try curve_file.parse_byte(text) } }
+  fn read(text: Str) -> Duty? { Duty { steps: try curve_file.parse_minimum(text) } }
 }
 
 Options is cli.Cli { command as "COMMAND" }

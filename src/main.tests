@@ -309,7 +309,7 @@ test "--minimum takes a duty that's written as in a point, and only for decode" 
     write_file("a.bin", image.encode([level("cpu", 51)]))
     expect run_command("decode a.bin --minimum 051").exit_code == 0
     expect run_command("decode a.bin --minimum=255").exit_code == 1
-    for word in ["", "256", "-1", "-0", "+51", "51.0", "51%", "0x33", "5_1", "' 51'", "low"] {
+    for word in ["", "256", "-1", "-0", "+51", "51.0", "101%", "0x33", "5_1", "' 51'", "low"] {
       outcome = run_command("decode a.bin --minimum={word}")
       expect outcome.exit_code == 2 and outcome.stdout == ""
       expect outcome.stderr.contains("--minimum") and outcome.stderr.contains("from 0 to 255")
@@ -318,6 +318,21 @@ test "--minimum takes a duty that's written as in a point, and only for decode" 
     expect run_command("decode a.bin --minimum").exit_code == 2
     expect run_command("compile case.txt -o fan.bin --minimum 51").exit_code == 2
     expect read_file_bytes("fan.bin") is none
+  })
+}
+
+test "--minimum takes a percentage, which counts as the step above" with scenarios {
+  with_tool(() => {
+    write_file("a.bin", image.encode([level("rear", 38)]))
+    write_file("b.bin", image.encode([level("rear", 39)]))
+    expect run_command("decode a.bin --minimum 15%").stderr
+      == "fanimage: a.bin: the duty of rear is 38 at temperature 0, which is below the minimum of 39\n"
+    expect run_command("decode b.bin --minimum 15%").exit_code == 0
+    for word in ["%", "101%", "12.5%", "'20 %'", "20%%", "+20%"] {
+      outcome = run_command("decode b.bin --minimum={word}")
+      expect outcome.exit_code == 2 and outcome.stdout == ""
+      expect outcome.stderr.contains("from 0 to 255, or a percentage from 0% to 100%")
+    }
   })
 }
 
