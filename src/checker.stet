@@ -125,8 +125,8 @@ fn check_points(table: Table, curve: Curve, minimum: u8) fails Rejection {
   claim succeeds == meets_points(table, curve, minimum)
 
   for point in curve.points {
-    if point.duty == 0 or point.duty >= minimum {
-      check_exactly(table, point.temperature, point.duty)
+    if point.twentieths == 0 or point.twentieths >= 20 * Int(minimum) {
+      check_exactly(table, point.temperature, point.duty().nearest_step())
     }
   }
 }

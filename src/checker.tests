@@ -1,4 +1,4 @@
-import ./helpers { curve_of, table_of }
+import ./helpers { curve_of, percent_curve_of, table_of }
 
 // The verdict on a table, when it's offered for a curve that rises a step each degree up to 100.
 fn verdict(segments: [(u8, u8, u16)]) -> Rejection? {
@@ -147,4 +147,23 @@ test "a duty that's within a step is still rejected if it stalls, or if the curv
 
   creeping = [table_of([(0, 0, 0), (9, 1, 0)])]
   expect approve([curve_of([(0, 0)])], 0, creeping, image.encode(creeping)) fails :misses(at(9), 0)
+}
+
+// The verdict on a table that's level at this duty, for a curve that's level at a percentage.
+fn level_verdict(duty: u8, percent: u8, minimum: u8) -> Rejection? {
+  tables = [table_of([(0, duty, 0)])]
+  _ = approve([percent_curve_of([(9, percent)])], minimum, tables, image.encode(tables)) catch e {
+    return e
+  }
+
+  none
+}
+
+test "a point between two steps has to get the nearer one, halves up, unless it's held" {
+  expect level_verdict(38, 15, 0) is none and level_verdict(39, 15, 0) == :misses(at(9), 38)
+  expect level_verdict(128, 50, 0) is none and level_verdict(127, 50, 0) == :misses(at(9), 128)
+  expect level_verdict(39, 15, 39) is none and level_verdict(39, 15, 38) == :misses(at(9), 38)
+
+  // This is within a step of 128, but not of 127.5.
+  expect level_verdict(129, 50, 0) == :strays(at(0))
 }

@@ -1,7 +1,7 @@
 // Turns a curve into the segments that the controller can follow.
 import ./controller { Segment, Table }
 import ./curves {
-  Curve, ExactDuty, Point, Span, curve_never_falls, is_held, is_in_order, is_on_line,
+  Curve, ExactDuty, Point, Span, curve_never_falls, is_held, is_in_order, is_nearest, is_on_line,
 }
 import ./guarantees { is_accurate, is_sound, is_stalling }
 
@@ -16,7 +16,7 @@ pub fn compile(curve: Curve, minimum: u8) -> Table {
     sound_everywhere(result, curve, minimum)
   }
 
-  match curve.held_span(minimum) {
+  aimed = match curve.held_span(minimum) {
     some(held) => {
       // A curve is level up to its first point, so it can't stop being held before that.
       prove held.last >= curve.points[0].temperature by {
@@ -27,6 +27,8 @@ pub fn compile(curve: Curve, minimum: u8) -> Table {
     }
     none => compile_as_written(curve)
   }
+
+  leveled_off(aimed)
 }
 
 fn compile_as_written(curve: Curve) -> Table {
@@ -39,7 +41,9 @@ fn compile_as_written(curve: Curve) -> Table {
 
   points = curve.points
   var segments = segments_from(points)
-  if points[0].temperature > 0 { segments.insert(0, level(0, points[0].duty)) }
+  if points[0].temperature > 0 {
+    segments.insert(0, level(0, points[0].duty().nearest_step()))
+  }
 
   // There are at most 256 segments, since each starts at a different temperature.
   proof temperatures_spread_out(points, points.size - 1)
@@ -80,50 +84,66 @@ fn level(start: u8, duty: u8) -> Segment { Segment { start, base: duty, slope: 0
 fn points_from(curve: Curve, temperature: u8) -> List<Point> {
   proved require temperature >= curve.points[0].temperature
 
-  claim is_in_order(result) and is_rest_of(result, curve) and result[0].temperature == temperature
+  claim temperatures_rise(result)
+    and is_rest_of(result, curve)
+    and result[0].temperature == temperature
 
   next = curve.points.find_where(point => point.temperature > temperature) else curve.points.size
-  [Point { temperature, duty: nearest_step(curve.duty_at(temperature)) }] + curve.points[next..]
-}
-
-// Halves are rounded up.
-fn nearest_step(exact: ExactDuty) -> u8 {
-  require 0 <= exact.numerator <= 255 * exact.denominator
-
-  claim is_nearest(result, exact)
-  claim every duty: u8 {
-    if exact.numerator <= duty * exact.denominator { result <= duty }
-  }
-
-  u8((2 * exact.numerator + exact.denominator) / (2 * exact.denominator))
+  step = curve.duty_at(temperature).nearest_step()
+  [Point { temperature, twentieths: 20 * Int(step) }] + curve.points[next..]
 }
 
 // Each point starts a segment, so a slope's rounding error never carries past the next point.
 fn segments_from(points: [Point]) -> List<Segment> {
-  proved require is_in_order(points)
+  proved require temperatures_rise(points)
 
   List.filled_by(points.size, index => segment_from(points, index))
 }
 
 fn segment_from(points: [Point], index: Size) -> Segment {
   require index < points.size
-  proved require is_in_order(points)
+  proved require temperatures_rise(points)
 
-  point = points[index]
-  slope = if points.get(index + 1) is some(next) { slope_between(point, next) } else { 0 }
-  Segment { start: point.temperature, base: point.duty, slope }
+  start = points[index].temperature
+  base = points[index].duty().nearest_step()
+  slope = if points.get(index + 1) is some(next) { slope_toward(start, base, next) } else { 0 }
+  Segment { start, base, slope }
 }
 
 // The nearest Q8.8 slope. It's off by at most 1/512 of a step for each degree, which adds up to
 // less than half a step over any segment. The controller's rounding adds at most another half.
-// `errors_add_up` shows that a rounded base, after the held temperatures, still leaves it under
-// one.
-fn slope_between(from: Point, to: Point) -> u16 {
-  require from.temperature < to.temperature, from.duty <= to.duty
+// That leaves no room to round the point's duty too, so it aims at the exact one. `errors_add_up`
+// shows that a rounded base still leaves the error under a step.
+fn slope_toward(start: u8, base: u8, to: Point) -> u16 {
+  require start < to.temperature
 
-  run = Int(to.temperature - from.temperature)
-  rise = Int(to.duty - from.duty)
-  u16((256 * rise + run / 2) / run)
+  // A base that was rounded up may be above the next point already.
+  rise = max(to.twentieths - 20 * Int(base), 0)
+  run = Int(to.temperature - start)
+  u16((256 * rise + 10 * run) / (20 * run))
+}
+
+// A segment that aims above the next one's base may pass it, and then the duty would fall. A lower
+// slope can stray too far, as in 0=0% 225=4%, so a level segment takes over instead.
+fn leveled_off(table: Table) -> Table {
+  var segments = List<Segment>()
+  for index, segment in table.segments {
+    segments.push(segment)
+    if table.segments.get(index + 1) is some(next) and first_past(segment, next) is some(start) {
+      segments.push(level(start, next.base))
+    }
+  }
+
+  Table { name: table.name, segments }
+}
+
+// The first temperature before the next segment at which this one is above that one's base.
+fn first_past(segment: Segment, next: Segment) -> u8? {
+  for degrees in Int(segment.start) + 1..Int(next.start) {
+    if segment.duty_at(u8(degrees)) > next.base { return u8(degrees) }
+  }
+
+  none
 }
 
 pub proof fn minimum_only_changes_held_curves(curve: Curve, minimum: u8) {
@@ -142,8 +162,14 @@ pub proof fn minimum_only_changes_held_curves(curve: Curve, minimum: u8) {
 
 // The rest of this file is the proof of `compile`.
 
+spec fn temperatures_rise(points: [Point]) -> Bool {
+  every later in 0..points.size {
+    every earlier in 0..later { points[earlier].temperature < points[later].temperature }
+  }
+}
+
 proof fn temperatures_spread_out(points: [Point], index: Size) {
-  require is_in_order(points), index < points.size
+  require temperatures_rise(points), index < points.size
 
   claim points[index].temperature >= points[0].temperature + index
 
@@ -165,10 +191,6 @@ spec fn is_close(duty: Int, exact: ExactDuty) -> Bool {
   (duty - 1) * exact.denominator < exact.numerator < (duty + 1) * exact.denominator
 }
 
-spec fn is_nearest(duty: Int, exact: ExactDuty) -> Bool {
-  -exact.denominator <= 2 * (duty * exact.denominator - exact.numerator) <= exact.denominator
-}
-
 spec fn is_followed_at(table: Table, curve: Curve, temperature: u8) -> Bool {
   is_close(table.duty_at(temperature), curve.duty_at(temperature))
     and (temperature == 255 or table.duty_at(temperature) <= table.duty_at(temperature + 1))
@@ -177,7 +199,7 @@ spec fn is_followed_at(table: Table, curve: Curve, temperature: u8) -> Bool {
 // Whether the table's last segments are those of the points.
 spec fn ends_with_points(table: Table, points: [Point]) -> Bool {
   lead = table.segments.size - points.size
-  lead >= 0 and is_in_order(points) and every index in 0..points.size {
+  lead >= 0 and temperatures_rise(points) and every index in 0..points.size {
     table.segments[index + lead] == segment_from(points, index)
   }
 }
@@ -188,7 +210,7 @@ spec fn is_rest_of(points: [Point], curve: Curve) -> Bool {
   points.size > 0
     and skipped >= 0
     and curve.points[skipped].temperature <= points[0].temperature
-    and is_nearest(points[0].duty, curve.duty_at(points[0].temperature))
+    and is_nearest(points[0].duty().nearest_step(), curve.duty_at(points[0].temperature))
     and every index in 1..points.size { points[index] == curve.points[index + skipped] }
 }
 
@@ -233,29 +255,29 @@ proof fn errors_add_up(
 proof fn line_is_followed(
   from: Point,
   to: Point,
-  start: Point,
+  start: Segment,
   temperature: u8,
   duty: Int,
   at_start: ExactDuty,
   exact: ExactDuty,
 ) {
-  require from.temperature <= start.temperature <= temperature < to.temperature
-  require from.duty <= to.duty, start.duty <= to.duty
-  require is_on_line(at_start, from, to, start.temperature), is_nearest(start.duty, at_start)
+  require from.temperature <= start.start <= temperature < to.temperature
+  require from.twentieths <= to.twentieths
+  require is_on_line(at_start, from, to, start.start), is_nearest(start.base, at_start)
   require is_on_line(exact, from, to, temperature)
-  require duty
-    == start.duty + (slope_between(start, to) * (temperature - start.temperature) + 128) / 256
+  require start.slope == slope_toward(start.start, start.base, to)
+  require duty == start.base + (start.slope * (temperature - start.start) + 128) / 256
 
-  claim is_close(duty, exact) and duty <= to.duty
+  claim is_close(duty, exact)
 
   errors_add_up(
     to.temperature - from.temperature,
-    to.duty - from.duty,
-    to.temperature - start.temperature,
-    to.duty - start.duty,
-    slope_between(start, to),
-    temperature - start.temperature,
-    duty - start.duty,
+    to.twentieths - from.twentieths,
+    to.temperature - start.start,
+    to.twentieths - 20 * start.base,
+    start.slope,
+    temperature - start.start,
+    duty - start.base,
   )
 }
 
@@ -279,13 +301,13 @@ proof fn rest_is_followed_at(table: Table, curve: Curve, points: [Point], temper
   prove segment.start <= temperature <= table.end_of(next - 1 + lead)
     and table.duty_at(temperature) == segment.duty_at(temperature)
 
-  prove is_nearest(start.duty, curve.duty_at(start.temperature))
+  prove is_nearest(segment.base, curve.duty_at(start.temperature))
   if next < points.size {
     prove points[next] == curve.points[next + skipped]
     line_is_followed(
       curve.points[next - 1 + skipped],
       points[next],
-      start,
+      segment,
       temperature,
       segment.duty_at(temperature),
       curve.duty_at(start.temperature),

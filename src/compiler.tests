@@ -1,4 +1,6 @@
-import ./helpers { curve_from_any, curve_of, model_duty, table_of }
+import ./helpers {
+  curve_from_any, curve_of, model_duty, percent_curve_from_any, percent_curve_of, table_of,
+}
 
 test "a curve's segments, worked by hand" {
   // 50 steps in 20 degrees is 2.5, and 165 in 30 is 5.5.
@@ -74,6 +76,55 @@ test "a held table stays close to a plain model" (
       expect duty == minimum
     } else {
       expect duty >= minimum and (F64(duty) - written).abs() < 1.0
+    }
+  }
+}
+
+test "a segment starts at its point's nearest step, and aims at the next point's exact duty" {
+  // From 38 to 127.5 in 10 degrees is 8.95, and from 128 to 255 is 12.7.
+  expect compile(percent_curve_of([(30, 15), (40, 50), (50, 100)]), 0)
+    == table_of([(0, 38, 0), (30, 38, 2291), (40, 128, 3251), (50, 255, 0)])
+}
+
+test "a segment whose base was rounded up past the next point stays level" {
+  expect compile(percent_curve_of([(0, 50), (200, 50)]), 0)
+    == table_of([(0, 128, 0), (200, 128, 0)])
+
+  // The curve is at 127.245 at temperature 9, and 127.5 from 10 on.
+  expect compile(percent_curve_of([(0, 49), (10, 50), (20, 50)]), 127)
+    == table_of([(0, 127, 0), (9, 127, 128), (10, 128, 0), (20, 128, 0)])
+}
+
+test "a segment levels off where it would pass the next point's step" {
+  // 4% is 10.2. A slope of 12 reaches 11 at temperature 224, and one of 11 strays at 221.
+  expect compile(percent_curve_of([(0, 0), (225, 4)]), 0)
+    == table_of([(0, 0, 12), (224, 10, 0), (225, 10, 0)])
+}
+
+test "a table for percentages stays close to a plain model, and never falls" (
+  first: (u8, u8),
+  more: List<(u8, u8)>,
+  drawn_minimum: u8,
+) {
+  curve = percent_curve_from_any(first, more)
+  minimum = each(0, drawn_minimum)
+  table = compile(curve, minimum)
+  var previous = 0
+  for temperature in 0..=255 {
+    duty = table.duty_at(u8(temperature))
+    written = model_duty(curve, u8(temperature))
+    expect previous <= duty <= 255
+    previous = duty
+    if written == 0.0 {
+      expect duty == 0
+    } else if written < F64(minimum) - 0.0001 {
+      // Floats are inexact, but a curve that's below a step is so by 1/5100 or more.
+      expect duty == minimum
+    } else {
+      expect duty >= minimum and (F64(duty) - written).abs() < 1.0
+      if curve.points.any(point => point.temperature == temperature) {
+        expect F64(duty) == written.round()
+      }
     }
   }
 }

@@ -76,7 +76,7 @@ pub fn Problem.message(self) -> Text {
   }
 }
 
-fn written(point: Point) -> Text { "{point.temperature}={point.duty}" }
+fn written(point: Point) -> Text { "{point.temperature}={point.twentieths / 20}" }
 
 fn described(char: Char) -> Text {
   if char is '!'..='~' { "'{char}'" } else { "U+{Int(char).hex(4).upper_ascii()}" }
@@ -165,7 +165,7 @@ fn parse_curve(line: Str) -> Curve fails Problem {
 
     if points.last() is some(before) {
       if point.temperature <= before.temperature { fail Problem.out_of_order(before, point) }
-      if point.duty < before.duty { fail Problem.falling(before, point) }
+      if point.twentieths < before.twentieths { fail Problem.falling(before, point) }
     }
 
     points.push(point)
@@ -179,7 +179,7 @@ fn parse_point(word: Str) -> Point? {
   claim every point: Point { (result == point) == spells_point(word, point) }
 
   (temperature, duty) = word.cut('=')
-  Point { temperature: try parse_byte(temperature), duty: try parse_byte(try duty) }
+  Point { temperature: try parse_byte(temperature), twentieths: 20 * Int(try parse_byte(try duty)) }
 }
 
 // One that lies between two steps counts as the step above, since the fan needs at least that much.
@@ -279,7 +279,8 @@ spec fn spells_curve(line: [u8], curve: Curve) -> Bool {
 spec fn spells_point(word: [u8], point: Point) -> Bool {
   (temperature, some(duty)) = word.cut('=') else return false
   temperature.parse_digits(10) == Int(point.temperature)
-    and duty.parse_digits(10) == Int(point.duty)
+    and duty.parse_digits(10) is some(steps)
+    and point.twentieths == 20 * steps
 }
 
 // A sensor's line comes right after the earlier ones, so it's the next sensor's.

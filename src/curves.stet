@@ -5,7 +5,7 @@ import ./names { AllowedName, is_allowed }
 // 255 is 51 twentieths.
 pub type Twentieths = Int where 0 <= it <= 20 * 255
 
-pub data Point { temperature: u8, duty: u8 }
+pub data Point { temperature: u8, twentieths: Twentieths }
 
 pub data Curve { name: AllowedName, points: List<Point> } where points.size > 0, is_in_order(points)
 
@@ -15,41 +15,59 @@ pub data ExactDuty { numerator: Int, denominator: Int } where denominator > 0
 // Some temperatures in a row, with both ends included.
 pub data Span { first: u8, last: u8 } where first <= last
 
+pub fn Point.duty(self) -> ExactDuty { ExactDuty { numerator: @twentieths, denominator: 20 } }
+
+// Halves are rounded up.
+pub spec fn is_nearest(duty: Int, exact: ExactDuty) -> Bool {
+  -exact.denominator < 2 * (duty * exact.denominator - exact.numerator) <= exact.denominator
+}
+
+pub fn ExactDuty.nearest_step(self) -> u8 {
+  require 0 <= @numerator <= 255 * @denominator
+
+  claim is_nearest(result, self)
+
+  u8((2 * @numerator + @denominator) / (2 * @denominator))
+}
+
 // Whether the temperatures rise, and the duties never fall.
 pub fn is_in_order(points: [Point]) -> Bool {
   every later in 0..points.size {
     every earlier in 0..later {
       points[earlier].temperature < points[later].temperature
-        and points[earlier].duty <= points[later].duty
+        and points[earlier].twentieths <= points[later].twentieths
     }
   }
 }
 
-spec fn is_whole(exact: ExactDuty, duty: Int) -> Bool {
-  exact.numerator == duty * exact.denominator
+spec fn is_duty_of(exact: ExactDuty, point: Point) -> Bool {
+  20 * exact.numerator == point.twentieths * exact.denominator
 }
 
 // Whether this is the mean of the two duties, weighted by how near the temperature is to each.
 pub spec fn is_on_line(exact: ExactDuty, from: Point, to: Point, temperature: Int) -> Bool {
-  exact.denominator == to.temperature - from.temperature
+  exact.denominator == 20 * (to.temperature - from.temperature)
     and exact.numerator
-      == from.duty * (to.temperature - temperature) + to.duty * (temperature - from.temperature)
+      == from.twentieths * (to.temperature - temperature)
+        + to.twentieths * (temperature - from.temperature)
 }
 
 pub fn Curve.duty_at(self, temperature: u8) -> ExactDuty {
   claim 0 <= result.numerator <= 255 * result.denominator
   claim every point in @points {
-    if point.temperature == temperature { is_whole(result, point.duty) }
+    if point.temperature == temperature { is_duty_of(result, point) }
   }
 
   claim every point in @points {
-    if point.temperature > temperature { result.numerator <= point.duty * result.denominator }
+    if point.temperature > temperature {
+      20 * result.numerator <= point.twentieths * result.denominator
+    }
   }
 
   // It's level below its first point, and from its last one on.
-  claim if temperature < @points[0].temperature { is_whole(result, @points[0].duty) }
+  claim if temperature < @points[0].temperature { is_duty_of(result, @points[0]) }
   claim if temperature >= @points[@points.size - 1].temperature {
-    is_whole(result, @points[@points.size - 1].duty)
+    is_duty_of(result, @points[@points.size - 1])
   }
 
   claim every next in 1..@points.size {
@@ -59,17 +77,15 @@ pub fn Curve.duty_at(self, temperature: u8) -> ExactDuty {
   }
 
   next = @points.find_where(point => point.temperature > temperature) else @points.size
-  if next == 0 {
-    return ExactDuty { numerator: @points[0].duty, denominator: 1 }
-  }
+  if next == 0 { return @points[0].duty() }
 
   from = @points[next - 1]
-  to = @points.get(next) else return ExactDuty { numerator: from.duty, denominator: 1 }
+  to = @points.get(next) else return from.duty()
   run = Int(to.temperature - from.temperature)
-  rise = Int(to.duty - from.duty)
+  rise = to.twentieths - from.twentieths
   ExactDuty {
-    numerator: from.duty * run + rise * (temperature - from.temperature),
-    denominator: run,
+    numerator: from.twentieths * run + rise * (temperature - from.temperature),
+    denominator: 20 * run,
   }
 }
 
@@ -153,8 +169,8 @@ proof fn next_degree_keeps_up(curve: Curve, temperature: u8, duty: u8) {
   spec there = curve.duty_at(temperature + 1)
   if next < curve.points.size and curve.points[next].temperature == temperature + 1 {
     // The next degree is a point, and the line up to it never passes its duty.
-    prove is_whole(there, curve.points[next].duty)
-    prove here.numerator <= curve.points[next].duty * here.denominator
+    prove is_duty_of(there, curve.points[next])
+    prove 20 * here.numerator <= curve.points[next].twentieths * here.denominator
   } else {
     // Both are on the same line.
     prove here.denominator == there.denominator and here.numerator <= there.numerator
@@ -175,7 +191,7 @@ pub proof fn rising_points_make_a_curve(name: Text, points: List<Point>) {
 spec fn rise_in_turn(points: [Point]) -> Bool {
   every next in 1..points.size {
     points[next - 1].temperature < points[next].temperature
-      and points[next - 1].duty <= points[next].duty
+      and points[next - 1].twentieths <= points[next].twentieths
   }
 }
 

@@ -1,4 +1,4 @@
-import ./helpers { curve_of }
+import ./helpers { curve_of, percent_curve_of, point_of }
 
 fn value_at(curve: Curve, temperature: u8) -> F64 {
   exact = curve.duty_at(temperature)
@@ -13,15 +13,22 @@ test "a curve is straight between its points, and level outside them" {
   expect value_at(curve, 80) == 225.0 and value_at(curve, 255) == 225.0
 }
 
+test "a curve runs straight between its exact percentages" {
+  curve = percent_curve_of([(30, 15), (40, 50), (50, 100)])
+  expect value_at(curve, each(0, 30)) == 38.25
+  expect value_at(curve, 35) == 82.875 and value_at(curve, 40) == 127.5
+  expect value_at(curve, 50) == 255.0
+}
+
 test "one point is a fixed duty" {
   expect value_at(curve_of([(50, 99)]), each(0, 50, 255)) == 99.0
 }
 
 test "temperatures have to rise, and duties may stay level" {
-  first = Point { temperature: 30, duty: 40 }
-  expect is_in_order([first, Point { temperature: 31, duty: 40 }])
-  expect not is_in_order([first, Point { temperature: 30, duty: 50 }])
-  expect not is_in_order([first, Point { temperature: 31, duty: 39 }])
+  first = point_of(30, 40)
+  expect is_in_order([first, point_of(31, 40)])
+  expect not is_in_order([first, point_of(30, 50)])
+  expect not is_in_order([first, point_of(31, 39)])
 }
 
 test "a curve is held where its exact value is above 0 and below the minimum" {
@@ -41,4 +48,8 @@ test "a curve that stays at 0, or jumps to the minimum, is never held" {
   expect curve_of([(0, each(0, 51, 255))]).held_span(51) is none
   expect curve_of([(35, 0), (37, 120)]).held_span(60) is none
   expect curve_of([(0, 0), (255, 1)]).held_span(0) is none
+}
+
+test "a point below the minimum is held, even if its nearest step is the minimum" {
+  expect percent_curve_of([(9, 50), (10, 60)]).held_span(128) == Span { first: 0, last: 9 }
 }

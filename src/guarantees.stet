@@ -1,6 +1,6 @@
 // What a sensor's table has to do, and what follows for the fan when every table does it.
 import ./controller { Table, fan_duty }
-import ./curves { Curve, ExactDuty, is_held }
+import ./curves { Curve, ExactDuty, is_held, is_nearest }
 
 pub spec fn never_falls(table: Table) -> Bool {
   every temperature: u8 {
@@ -68,7 +68,7 @@ pub spec fn follows(table: Table, curve: Curve, minimum: u8) -> Bool {
 // So a fan that's meant to be off or at full speed really is.
 pub spec fn meets_points(table: Table, curve: Curve, minimum: u8) -> Bool {
   every point in curve.points {
-    is_stalling(point.duty, minimum) or table.duty_at(point.temperature) == point.duty
+    is_held(point.duty(), minimum) or is_nearest(table.duty_at(point.temperature), point.duty())
   }
 }
 

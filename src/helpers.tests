@@ -10,16 +10,37 @@ pub fn table_of(segments: [(u8, u8, u16)]) -> Table {
 }
 
 pub fn curve_of(points: [(u8, u8)]) -> Curve {
-  Curve { name: "cpu", points: points.map(((temperature, duty)) => Point { temperature, duty }) }
+  Curve { name: "cpu", points: points.map(((temperature, steps)) => point_of(temperature, steps)) }
 }
 
-// Any pairs of bytes make a valid curve, once the temperatures and the duties are each sorted.
+pub fn point_of(temperature: u8, steps: u8) -> Point {
+  Point { temperature, twentieths: 20 * Int(steps) }
+}
+
+pub fn percent_curve_of(points: [(u8, u8)]) -> Curve {
+  Curve {
+    name: "cpu",
+    points: points.map(((temperature, percent)) => Point {
+      temperature,
+      twentieths: 51 * Int(percent),
+    }),
+  }
+}
+
 pub fn curve_from_any(first: (u8, u8), more: [(u8, u8)]) -> Curve {
-  pairs = [first] + more
+  curve_of(in_order([first] + more))
+}
+
+pub fn percent_curve_from_any(first: (u8, u8), more: [(u8, u8)]) -> Curve {
+  percent_curve_of(in_order(([first] + more).map(pair => (pair.0, pair.1 % 101))))
+}
+
+// Any pairs make a valid curve, once the temperatures and the duties are each sorted.
+fn in_order(pairs: [(u8, u8)]) -> List<(u8, u8)> {
   var temperatures = pairs.map(pair => pair.0).sorted()
   temperatures.dedup()
   duties = pairs.map(pair => pair.1).sorted()
-  curve_of(List.filled_by(temperatures.size, index => (temperatures[index], duties[index])))
+  List.filled_by(temperatures.size, index => (temperatures[index], duties[index]))
 }
 
 // Any segments make a valid table, once they're sorted and one starts at 0. It needn't be safe.
@@ -31,12 +52,12 @@ pub fn table_from_any(name: Name, drawn: [Segment]) -> Table {
 
 // A curve's value in floating point, worked out with none of the program's code.
 pub fn model_duty(curve: Curve, temperature: u8) -> F64 {
-  var duty = F64(curve.points[0].duty)
+  var twentieths = F64(curve.points[0].twentieths)
   for index in 1..curve.points.size {
     (from, to) = (curve.points[index - 1], curve.points[index])
     progress = (F64(temperature) - F64(from.temperature)) / F64(to.temperature - from.temperature)
-    duty += F64(to.duty - from.duty) * progress.clamp(0.0, 1.0)
+    twentieths += F64(to.twentieths - from.twentieths) * progress.clamp(0.0, 1.0)
   }
 
-  duty
+  twentieths / 20.0
 }
