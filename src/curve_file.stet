@@ -3,6 +3,7 @@
 //
 //   minimum = 51
 //   cpu: 30=40 50=90 80=255  # temperature=duty
+//   drive: 35=0% 55=60%
 import ./controller { Name }
 import ./curves { Curve, Point, Twentieths }
 import ./image { max_sensors }
@@ -39,8 +40,9 @@ pub type Problem =
   | too_many_sensors
   | no_points
   | bad_point(Text)
-  | out_of_order(before: Point, after: Point)
-  | falling(before: Point, after: Point)
+  | mixed(before: Text, after: Text)
+  | out_of_order(before: Text, after: Text)
+  | falling(before: Text, after: Text)
   | bad_minimum(Text)
   | repeated_minimum
   | minimum_with_colon
@@ -60,11 +62,12 @@ pub fn Problem.message(self) -> Text {
     :repeated_name(name) => "{shown(name)} already has a curve"
     :too_many_sensors => "an image holds at most {max_sensors} sensors"
     :no_points => "a curve needs at least one point"
-    :bad_point(word) =>
-      "expected temperature=duty, both whole numbers from 0 to 255, but found {shown(word)}"
-    :out_of_order(before, after) =>
-      "temperatures have to rise, but {written(after)} comes after {written(before)}"
-    :falling(before, after) => "the duty falls from {written(before)} to {written(after)}"
+    :bad_point(word) => "expected temperature=duty, both whole numbers from 0 to 255, or with a duty from 0% to 100%, "
+      + "but found {shown(word)}"
+    :mixed(before, after) =>
+      "a sensor's points have to be all percentages or all steps, but {after} comes after {before}"
+    :out_of_order(before, after) => "temperatures have to rise, but {after} comes after {before}"
+    :falling(before, after) => "the duty falls from {before} to {after}"
     :bad_minimum(number) => {
       found = if number.is_empty() { "nothing" } else { shown(number) }
       "expected a duty from 0 to 255 or from 0% to 100%, as in minimum = 51 or minimum = 20%, "
@@ -76,7 +79,8 @@ pub fn Problem.message(self) -> Text {
   }
 }
 
-fn written(point: Point) -> Text { "{point.temperature}={point.twentieths / 20}" }
+// A Point doesn't say how its duty was written, so that's taken from its word.
+fn written(point: Point, word: Str) -> Text { "{point.temperature}{word[word.cut('=').0.size..]}" }
 
 fn described(char: Char) -> Text {
   if char is '!'..='~' { "'{char}'" } else { "U+{Int(char).hex(4).upper_ascii()}" }
@@ -152,11 +156,15 @@ fn parse_curve(line: Str) -> Curve fails Problem {
   if first_fault(label.trim()) is some(fault) { fail Problem.bad_name(fault) }
   name = Name.of(label.trim()) else fail Problem.bad_name_size
 
-  var points = List<Point>()
+  var points = List<Point>(), last_word: Str = ""
   spec words = rest.word_list()
   for word in rest.words() {
     invariant points.size <= words.size and _rest.remaining() == words[points.size..]
     invariant every index, point in points { spells_point(words[index], point) }
+    invariant if points.size > 0 { last_word == words[points.size - 1] }
+    invariant every index in 0..points.size {
+      is_percentage(words[index]) == is_percentage(words[0])
+    }
 
     point = parse_point(word) else {
       if name == "minimum" and not rest.has('=') { fail Problem.minimum_with_colon }
@@ -164,11 +172,22 @@ fn parse_curve(line: Str) -> Curve fails Problem {
     }
 
     if points.last() is some(before) {
-      if point.temperature <= before.temperature { fail Problem.out_of_order(before, point) }
-      if point.twentieths < before.twentieths { fail Problem.falling(before, point) }
+      // A forgotten % would leave the fan too slow.
+      if word.ends_with("%") != last_word.ends_with("%") {
+        fail Problem.mixed(written(before, last_word), written(point, word))
+      }
+
+      if point.temperature <= before.temperature {
+        fail Problem.out_of_order(written(before, last_word), written(point, word))
+      }
+
+      if point.twentieths < before.twentieths {
+        fail Problem.falling(written(before, last_word), written(point, word))
+      }
     }
 
     points.push(point)
+    last_word = word
   }
 
   if points.is_empty() { fail Problem.no_points }
@@ -179,7 +198,7 @@ fn parse_point(word: Str) -> Point? {
   claim every point: Point { (result == point) == spells_point(word, point) }
 
   (temperature, duty) = word.cut('=')
-  Point { temperature: try parse_byte(temperature), twentieths: 20 * Int(try parse_byte(try duty)) }
+  Point { temperature: try parse_byte(temperature), twentieths: try parse_duty(try duty) }
 }
 
 // One that lies between two steps counts as the step above, since the fan needs at least that much.
@@ -273,14 +292,24 @@ spec fn spells_curve(line: [u8], curve: Curve) -> Bool {
   words = rest.word_list()
   curve.name.bytes == label.trim()
     and curve.points.size == words.size
-    and every index, point in curve.points { spells_point(words[index], point) }
+    and (every index, point in curve.points { spells_point(words[index], point) })
+    and every word in words { is_percentage(word) == is_percentage(words[0]) }
 }
+
+spec fn is_percentage(word: [u8]) -> Bool { word.ends_with("%") }
 
 spec fn spells_point(word: [u8], point: Point) -> Bool {
   (temperature, some(duty)) = word.cut('=') else return false
-  temperature.parse_digits(10) == Int(point.temperature)
-    and duty.parse_digits(10) is some(steps)
-    and point.twentieths == 20 * steps
+  temperature.parse_digits(10) == Int(point.temperature) and spells_duty(duty, point.twentieths)
+}
+
+// A percentage is exactly that share of 255.
+spec fn spells_duty(duty: [u8], twentieths: Twentieths) -> Bool {
+  match duty.strip_suffix("%") {
+    some(digits) =>
+      digits.parse_digits(10) is some(percent) and 100 * twentieths == 20 * 255 * percent
+    none => duty.parse_digits(10) is some(steps) and twentieths == 20 * steps
+  }
 }
 
 // A sensor's line comes right after the earlier ones, so it's the next sensor's.

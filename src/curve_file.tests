@@ -1,4 +1,4 @@
-import ./helpers { curve_from_any, curve_of }
+import ./helpers { curve_from_any, curve_of, percent_curve_from_any, percent_curve_of }
 
 fn curves_in(text: Str) -> List<Curve> { parse(text).curves }
 
@@ -24,10 +24,57 @@ test "a byte-order mark from joining two files isn't part of a name" {
 
 test "a curve that's written out reads back" (first: (u8, u8), more: List<(u8, u8)>) {
   curve = curve_from_any(first, more)
-  expect curves_in("cpu: {curve.points.map(point => written(point)).join(" ")}") == [curve]
+  words = curve.points.map(point => "{point.temperature}={point.twentieths / 20}")
+  expect curves_in("cpu: {words.join(" ")}") == [curve]
 }
 
-test "a point is two bytes, in digits" {
+test "a curve that's written in percent reads back" (first: (u8, u8), more: List<(u8, u8)>) {
+  curve = percent_curve_from_any(first, more)
+  words = curve.points.map(point => "{point.temperature}={point.twentieths / 51}%")
+  expect curves_in("cpu: {words.join(" ")}") == [curve]
+}
+
+test "percentages that are whole steps give the same curve as those steps" {
+  expect curves_in("cpu: 0=0% 10=20% 20=040% 30=60% 40=80% 50=100%")
+    == curves_in("cpu: 0=0 10=51 20=102 30=153 40=204 50=255")
+}
+
+test "a line can't mix percentages and steps, even for a bare 0" {
+  (points, before, after) = each(
+    ("30=20% 85=100", "30=20%", "85=100"),
+    ("30=0 85=100%", "30=0", "85=100%"),
+    ("30=0% 40=0", "30=0%", "40=0"),
+    ("30=20% 50=40% 60=50 80=100%", "50=40%", "60=50"),
+    ("30=20% 20=10", "30=20%", "20=10"),
+  )
+  rule_for_points = "a sensor's points have to be all percentages or all steps"
+  expect mistake_in("gpu: 0=9\ncpu: {points}")
+    == "2: {rule_for_points}, but {after} comes after {before}"
+}
+
+test "different lines may write their duties differently" {
+  file = parse("minimum = {each("51", "20%")}\ngpu: 0=9\ncpu: 0=9%")
+  expect file.minimum == 51
+  expect file.curves == [Curve { ..curve_of([(0, 9)]), name: "gpu" }, percent_curve_of([(0, 9)])]
+}
+
+test "a message gives duties as they were written" {
+  expect mistake_in("cpu: 30=50% 50=49%") == "1: the duty falls from 30=50% to 50=49%"
+  expect mistake_in("cpu: 030=040 50=039") == "1: the duty falls from 30=040 to 50=039"
+  expect mistake_in("cpu: 30=20% 30=040%")
+    == "1: temperatures have to rise, but 30=040% comes after 30=20%"
+}
+
+const point_rule =
+  "expected temperature=duty, both whole numbers from 0 to 255, or with a duty from 0% to 100%"
+
+test "a percentage is from 0 to 100, in digits, and only for a duty" {
+  word = each("1=101%", "1=256%", "1=12.5%", "1=%", "1=5%%", "1=%5", "1=+5%", "1%=5", "1%=5%", "5%")
+  expect mistake_in("cpu: {word}") == "1: {point_rule}, but found {word}"
+  expect mistake_in("cpu: 30=20 %") == "1: {point_rule}, but found %"
+}
+
+test "a point in steps is two bytes, in digits" {
   word = each(
     "30",
     "30=",
@@ -36,13 +83,11 @@ test "a point is two bytes, in digits" {
     "1=256",
     "-1=5",
     "1.5=2",
-    "1=50%",
     "1=2=3",
     "1=2,",
     "1=99999999999999999999",
   )
-  expect mistake_in("cpu: {word}")
-    == "1: expected temperature=duty, both whole numbers from 0 to 255, but found {word}"
+  expect mistake_in("cpu: {word}") == "1: {point_rule}, but found {word}"
 }
 
 test "a mistake is reported with its line" {
@@ -66,7 +111,7 @@ test "255 sensors fit, and no more" {
 }
 
 test "damaged text is read or refused, with no panic" (position: u8, byte: u8) {
-  var bytes = copy "cpu: 30=40 50=90 # a\ngpu: 0=0 255=255\n".bytes
+  var bytes = copy "cpu: 30=40 50=90 # a\ngpu: 0=0 255=255\nbay: 0=5% 9=100%\n".bytes
   bytes[position % bytes.size] = byte
   _ = mistake_in(bytes.utf8_lossy())
 }
@@ -247,8 +292,7 @@ test "a line that's only like the minimum's is refused" {
 test "a sensor may be named minimum" {
   expect parse("minimum: 0=9\nminimum = 51")
     == CurveFile { curves: [Curve { ..curve_of([(0, 9)]), name: "minimum" }], minimum: 51 }
-  expect mistake_in("minimum: 0=9 51")
-    == "1: expected temperature=duty, both whole numbers from 0 to 255, but found 51"
+  expect mistake_in("minimum: 0=9 51") == "1: {point_rule}, but found 51"
 }
 
 test "the minimum doesn't count as a sensor" {

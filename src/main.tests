@@ -435,3 +435,82 @@ test "a sensor is reported as held only once its image is saved" with scenarios 
     }
   })
 }
+
+test "duties may be in percent, and listings still give steps" with scenarios {
+  text = "minimum = 20%\ncpu:   30=20% 50=40% 80=100%\ndrive: 35=0%  55=60%\ncase:  20=60  70=200\n"
+  listing = """
+    sensor  from   to  base    Q8.8  slope  reaches
+    cpu        0   29    51  0x0000  0.000       51
+    cpu       30   49    51  0x028d  2.551       99
+    cpu       50   79   102  0x051a  5.102      250
+    cpu       80  255   255  0x0000  0.000      255
+    drive      0   35     0  0x0000  0.000        0
+    drive     36   41    51  0x0000  0.000       51
+    drive     42   54    54  0x079e  7.617      145
+    drive     55  255   153  0x0000  0.000      153
+    case       0   19    60  0x0000  0.000       60
+    case      20   69    60  0x02cd  2.801      197
+    case      70  255   200  0x0000  0.000      200
+
+    """
+  with_tool(() => {
+    write_file("c.txt", text)
+    expect run_command("compile c.txt -o f.bin")
+      == CommandResult { stderr: "fanimage: drive is held at 51 for temperatures 36 to 41\n" }
+    expect run_command("decode f.bin --minimum 20%") == CommandResult { stdout: listing }
+  })
+}
+
+test "a point between two steps gets the nearer one, unless it's held" with scenarios {
+  text = "pump: 0=50%\nrear: 0=33%\nside: 0=015%\nidle: 0=0%\nminimum=15%  # from the data sheet\n"
+  listing = """
+    sensor  from   to  base    Q8.8  slope  reaches
+    pump       0  255   128  0x0000  0.000      128
+    rear       0  255    84  0x0000  0.000       84
+    side       0  255    39  0x0000  0.000       39
+    idle       0  255     0  0x0000  0.000        0
+
+    """
+  with_tool(() => {
+    write_file("c.txt", text)
+    expect run_command("compile c.txt -o f.bin")
+      == CommandResult { stderr: "fanimage: side is held at 39 for temperatures 0 to 255\n" }
+    expect run_command("decode f.bin --minimum 15%") == CommandResult { stdout: listing }
+  })
+}
+
+test "a point of 15% is too slow for a minimum of 15%, if it wasn't built with it" with scenarios {
+  listing = """
+    sensor  from   to  base    Q8.8  slope  reaches
+    rear       0  255    38  0x0000  0.000       38
+
+    """
+  expected =
+    failure(1, "f.bin: the duty of rear is 38 at temperature 0, which is below the minimum of 39")
+  with_tool(() => {
+    write_file("c.txt", "rear: 0=15%\n")
+    expect run_command("compile c.txt -o f.bin") == CommandResult {}
+    expect run_command("decode f.bin --minimum 15%")
+      == CommandResult { ..expected, stdout: listing }
+  })
+}
+
+test "a mistake in a percentage is reported, and nothing is written" with scenarios {
+  (text, message) = each(
+    (
+      "drive: 35=0 55=161\ncpu: 30=20% 85=100\n",
+      "c.txt:2: a sensor's points have to be all percentages or all steps, but 85=100 comes "
+        + "after 30=20%",
+    ),
+    (
+      "cpu: 30=20% 85=101%\n",
+      "c.txt:1: expected temperature=duty, both whole numbers from 0 to 255, or with a duty from "
+        + "0% to 100%, but found 85=101%",
+    ),
+  )
+  with_tool(() => {
+    write_file("c.txt", text)
+    expect run_command("compile c.txt -o f.bin") == failure(1, message)
+    expect read_file_bytes("f.bin") is none
+  })
+}
