@@ -58,13 +58,18 @@ def nearest(value):
 
 
 def segments_between(points):
-    slopes = [nearest(Fraction(256 * (high - low), right - left)) for (left, low), (right, high) in zip(points, points[1:])]
-    return [(*point, slope) for point, slope in zip(points, [*slopes, 0])]
+    segments = []
+    for (left, low), (right, high) in zip(points, points[1:]):
+        aimed = (left, nearest(low), max(nearest(Fraction(256 * (high - nearest(low)), right - left)), 0))
+        past = [temperature for temperature in range(left, right) if duty([aimed], temperature) > nearest(high)]
+        assert not (past and high == nearest(high))
+        segments += [aimed] + [(temperature, nearest(high), 0) for temperature in past[:1]]
+    return [*segments, (points[-1][0], nearest(points[-1][1]), 0)]
 
 
 def expected_segments(points, held, minimum):
     if not held:
-        return [(0, points[0][1], 0)] * (points[0][0] > 0) + segments_between(points)
+        return [(0, nearest(points[0][1]), 0)] * (points[0][0] > 0) + segments_between(points)
     segments = [(0, 0, 0)] * (held[0] > 0) + [(held[0], minimum, 0)]
     after = held[-1] + 1
     if after <= 255:
@@ -77,13 +82,24 @@ def random_curve(size):
     return list(zip(sorted(random.sample(range(256), size)), sorted(random.choices(range(256), k=size))))
 
 
+def random_percent_curve(size):
+    return [(temperature, f"{steps * 101 // 256}%") for temperature, steps in random_curve(size)]
+
+
+# A duty is written as a number of steps, or as a text such as "20%".
+def in_steps(written):
+    return Fraction(255 * int(written[:-1]), 100) if isinstance(written, str) else written
+
+
 def try_curves(curves, minimum=None):
     with open("curves.txt", "w") as file:
         for name, points in curves.items():
             print(f"{name}:", *(f"{point[0]}={point[1]}" for point in points), file=file)
         if minimum is not None:
             print(f"minimum = {minimum}", file=file)
-    minimum = minimum or 0
+    option = str(minimum or 0)
+    minimum = math.ceil(in_steps(minimum or 0))
+    curves = {name: [(point[0], in_steps(point[1])) for point in points] for name, points in curves.items()}
     command = [os.environ["PROGRAM"], "compile", "curves.txt", "-o", "fan.bin"]
     result = subprocess.run(command, check=True, capture_output=True, text=True)
     with open("fan.bin", "rb") as file:
@@ -96,6 +112,8 @@ def try_curves(curves, minimum=None):
         held = [temperature for temperature in range(256) if 0 < written[temperature] < minimum]
         wanted[name] = [minimum if 0 < value < minimum else value for value in written]
         assert tables[name] == expected_segments(points, held, minimum), (points, minimum)
+        for temperature, value in points:
+            assert duty(tables[name], temperature) == (minimum if temperature in held else nearest(value))
         if held:
             reports += f"fanimage: {name} is held at {minimum} for temperatures {held[0]} to {held[-1]}\n"
     assert (result.stdout, result.stderr) == ("", reports)
@@ -105,7 +123,7 @@ def try_curves(curves, minimum=None):
         (name, *segment) for name, segments in tables.items() for segment in segments
     ]
 
-    rows = run("decode", "fan.bin", "--duties", "--minimum", str(minimum)).splitlines()[1:]
+    rows = run("decode", "fan.bin", "--duties", "--minimum", option).splitlines()[1:]
     previous = 0
     for temperature in range(256):
         duties = [duty(segments, temperature) for segments in tables.values()]
@@ -184,6 +202,22 @@ verdicts = {try_foreign({name: random_segments() for name in ["cpu", "gpu"]}, ra
 assert verdicts == {True, False}
 assert try_foreign({**level, "last": [(0, 0, 0), (255, 9, 0)]}, 9)
 assert not try_foreign({**level, "last": [(0, 0, 0), (255, 8, 0)]}, 9)
+
+# In percent, beside a sensor in steps, with a minimum in either form or none.
+for _ in range(30):
+    curves = {f"sensor{number}": random_percent_curve(random.randint(1, 6)) for number in range(8)}
+    for points in list(curves.values())[::2]:
+        points[0] = (points[0][0], "0%")
+    try_curves({**curves, "steps": random_curve(3)}, random.choice([None, random.randrange(256), f"{random.randint(0, 100)}%"]))
+
+# Long lines are where rounding adds up. No one segment can follow the first of these.
+lines = [(0, 4, 225), *((*sorted(random.sample(range(101), 2)), random.randint(200, 255)) for _ in range(254))]
+for minimum in None, "2%":
+    try_curves({f"line{number}": [(0, f"{low}%"), (end, f"{high}%")] for number, (low, high, end) in enumerate(lines)}, minimum)
+
+# The largest image, in percent.
+try_curves({f"{number:0255}": random_percent_curve(256) for number in range(255)})
+assert os.path.getsize("fan.bin") == 326_919
 
 # Losing the lines about held sensors doesn't fail a build, and losing a listing doesn't hide a stall.
 reader, closed_pipe = os.pipe()
