@@ -1,9 +1,10 @@
 // Turns a curve into the segments that the controller can follow.
-import ./controller { Segment, Table }
+import ./controller { Segment, Table, covers_every_temperature }
 import ./curves {
-  Curve, ExactDuty, Point, Span, curve_never_falls, is_held, is_in_order, is_nearest, is_on_line,
+  Curve, ExactDuty, Point, Span, curve_never_falls, is_duty_of, is_held, is_in_order, is_nearest,
+  is_on_line,
 }
-import ./guarantees { is_accurate, is_sound, is_stalling }
+import ./guarantees { is_accurate, is_at_least, is_sound, is_stalling }
 
 pub fn compile(curve: Curve, minimum: u8) -> Table {
   claim never panics
@@ -16,30 +17,32 @@ pub fn compile(curve: Curve, minimum: u8) -> Table {
     sound_everywhere(result, curve, minimum)
   }
 
-  aimed = match curve.held_span(minimum) {
+  match curve.held_span(minimum) {
     some(held) => {
       // A curve is level up to its first point, so it can't stop being held before that.
       prove held.last >= curve.points[0].temperature by {
         prove is_held(curve.duty_at(held.last), minimum)
       }
 
+      prove if held.last < 255 { is_at_least(curve.duty_at(held.last + 1), minimum) } by {
+        prove is_held(curve.duty_at(held.last), minimum)
+        prove not is_held(curve.duty_at(held.last + 1), minimum)
+        curve_never_falls(curve, held.last, minimum)
+      }
+
       compile_held(curve, minimum, held)
     }
     none => compile_as_written(curve)
   }
-
-  leveled_off(aimed)
 }
 
 fn compile_as_written(curve: Curve) -> Table {
   claim result.name == curve.name
-  claim every temperature: u8 { is_followed_at(result, curve, temperature) } by {
-    if temperature >= curve.points[0].temperature {
-      rest_is_followed_at(result, curve, curve.points, temperature)
-    }
-  }
+  claim every temperature: u8 { is_followed_at(result, curve, temperature) }
 
   points = curve.points
+  proof nearest_at_point(curve, 0, points[0].duty().nearest_step())
+  prove is_rest_of(points, curve)
   var segments = segments_from(points)
   if points[0].temperature > 0 {
     segments.insert(0, level(0, points[0].duty().nearest_step()))
@@ -47,11 +50,21 @@ fn compile_as_written(curve: Curve) -> Table {
 
   // There are at most 256 segments, since each starts at a different temperature.
   proof temperatures_spread_out(points, points.size - 1)
-  Table { name: curve.name, segments }
+  table = Table { name: curve.name, segments: leveled_off(segments) }
+  prove every temperature: u8 { is_followed_at(table, curve, temperature) } by {
+    if temperature >= points[0].temperature {
+      rest_is_followed_at(segments, table, curve, points, temperature)
+    } else {
+      leveled_at(segments, table, 0, temperature)
+    }
+  }
+
+  table
 }
 
 fn compile_held(curve: Curve, minimum: u8, held: Span) -> Table {
   proved require held.last >= curve.points[0].temperature
+  proved require if held.last < 255 { is_at_least(curve.duty_at(held.last + 1), minimum) }
 
   claim result.name == curve.name
   claim every temperature: u8 {
@@ -62,8 +75,6 @@ fn compile_held(curve: Curve, minimum: u8, held: Span) -> Table {
 
   claim every temperature: u8 {
     if temperature > held.last { is_followed_at(result, curve, temperature) }
-  } by {
-    rest_is_followed_at(result, curve, points_from(curve, held.last + 1), temperature)
   }
 
   var segments = List<Segment>()
@@ -75,7 +86,22 @@ fn compile_held(curve: Curve, minimum: u8, held: Span) -> Table {
     segments.append(segments_from(points))
   }
 
-  Table { name: curve.name, segments }
+  table = Table { name: curve.name, segments: leveled_off(segments) }
+  prove every temperature: u8 {
+    if temperature <= held.last {
+      table.duty_at(temperature) == if temperature < held.first { 0 } else { minimum }
+    }
+  } by {
+    leveled_at(segments, table, if 0 < held.first <= temperature { 1 } else { 0 }, temperature)
+  }
+
+  prove every temperature: u8 {
+    if temperature > held.last { is_followed_at(table, curve, temperature) }
+  } by {
+    rest_is_followed_at(segments, table, curve, points_from(curve, held.last + 1), temperature)
+  }
+
+  table
 }
 
 fn level(start: u8, duty: u8) -> Segment { Segment { start, base: duty, slope: 0 } }
@@ -125,20 +151,47 @@ fn slope_toward(start: u8, base: u8, to: Point) -> u16 {
 
 // A segment that aims above the next one's base may pass it, and then the duty would fall. A lower
 // slope can stray too far, as in 0=0% 225=4%, so a level segment takes over instead.
-fn leveled_off(table: Table) -> Table {
+fn leveled_off(aimed: [Segment]) -> List<Segment> {
+  proved require covers_every_temperature(aimed)
+
+  claim covers_every_temperature(result) and are_leveled(aimed, result, 256)
+
   var segments = List<Segment>()
-  for index, segment in table.segments {
+  for index, segment in aimed {
+    spec done = start_of(aimed, index, 256)
+
+    invariant if index == 0 {
+      segments.size == 0
+    } else {
+      segments.size > 0 and segments[0].start == 0
+    }
+
+    invariant segments.size <= done
+    invariant every later in 0..segments.size {
+      segments[later].start < done
+        and every earlier in 0..later { segments[earlier].start < segments[later].start }
+    }
+
+    invariant are_leveled(aimed, segments, done)
+
     segments.push(segment)
-    if table.segments.get(index + 1) is some(next) and first_past(segment, next) is some(start) {
+    if aimed.get(index + 1) is some(next) and first_past(segment, next) is some(start) {
       segments.push(level(start, next.base))
     }
   }
 
-  Table { name: table.name, segments }
+  segments
 }
 
 // The first temperature before the next segment at which this one is above that one's base.
 fn first_past(segment: Segment, next: Segment) -> u8? {
+  claim if result is some(first) { segment.start < first < next.start }
+  claim every temperature: u8 {
+    if segment.start < temperature < next.start {
+      (segment.duty_at(temperature) > next.base) == (result is some(first) and first <= temperature)
+    }
+  }
+
   for degrees in Int(segment.start) + 1..Int(next.start) {
     if segment.duty_at(u8(degrees)) > next.base { return u8(degrees) }
   }
@@ -158,6 +211,20 @@ pub proof fn minimum_only_changes_held_curves(curve: Curve, minimum: u8) {
   prove curve.held_span(0) is none by {
     if curve.held_span(0) is some(held) { prove is_held(curve.duty_at(held.first), 0) }
   }
+}
+
+// Between whole steps, a point has one segment, with the nearest slope. So images of such curves
+// are what they were before there were percentages.
+pub proof fn whole_steps_need_one_segment(from: Point, to: Point, low: u8, high: u8) {
+  require from.temperature < to.temperature, low <= high
+  require from.twentieths == 20 * low, to.twentieths == 20 * high
+
+  spec run = to.temperature - from.temperature
+  spec segment = segment_from([from, to], 0)
+  claim segment.base == low and segment.slope == (256 * (high - low) + run / 2) / run
+  claim first_past(segment, level(to.temperature, high)) is none
+
+  prove segment.duty_at(to.temperature - 1) <= high
 }
 
 // The rest of this file is the proof of `compile`.
@@ -183,6 +250,7 @@ spec fn is_sound_at(table: Table, curve: Curve, minimum: u8, temperature: u8) ->
     and not is_stalling(duty, minimum)
     and (if is_held(exact, minimum) { duty == minimum } else { is_close(duty, exact) })
     and is_accurate(duty, exact, minimum)
+    and (is_held(exact, minimum) or meets_any_point(duty, curve, temperature))
     and (temperature == 255 or duty <= table.duty_at(temperature + 1))
 }
 
@@ -191,17 +259,83 @@ spec fn is_close(duty: Int, exact: ExactDuty) -> Bool {
   (duty - 1) * exact.denominator < exact.numerator < (duty + 1) * exact.denominator
 }
 
+spec fn meets_any_point(duty: Int, curve: Curve, temperature: u8) -> Bool {
+  every point in curve.points {
+    if point.temperature == temperature { is_nearest(duty, point.duty()) }
+  }
+}
+
 spec fn is_followed_at(table: Table, curve: Curve, temperature: u8) -> Bool {
   is_close(table.duty_at(temperature), curve.duty_at(temperature))
+    and meets_any_point(table.duty_at(temperature), curve, temperature)
     and (temperature == 255 or table.duty_at(temperature) <= table.duty_at(temperature + 1))
 }
 
-// Whether the table's last segments are those of the points.
-spec fn ends_with_points(table: Table, points: [Point]) -> Bool {
-  lead = table.segments.size - points.size
-  lead >= 0 and temperatures_rise(points) and every index in 0..points.size {
-    table.segments[index + lead] == segment_from(points, index)
+// Past the last segment, it's `end`.
+spec fn start_of(segments: [Segment], index: Size, end: Int) -> Int {
+  if index < segments.size { segments[index].start } else { end }
+}
+
+// After its start, no segment goes above the next one's base.
+spec fn leveled_duty(aimed: [Segment], temperature: u8) -> Int {
+  next = aimed.find_where(segment => segment.start > temperature) else aimed.size
+  if next == 0 { return 0 }
+  duty = aimed[next - 1].duty_at(temperature)
+  if next == aimed.size or aimed[next - 1].start == temperature { return duty }
+  min(duty, Int(aimed[next].base))
+}
+
+// Whether the segments give those duties at every temperature below `end`.
+spec fn are_leveled(aimed: [Segment], segments: [Segment], end: Int) -> Bool {
+  every index, segment in segments {
+    every temperature: u8 {
+      if segment.start <= temperature < start_of(segments, index + 1, end) {
+        segment.duty_at(temperature) == leveled_duty(aimed, temperature)
+      }
+    }
   }
+}
+
+proof fn table_is_leveled_at(aimed: [Segment], table: Table, temperature: u8) {
+  require are_leveled(aimed, table.segments, 256)
+
+  claim table.duty_at(temperature) == leveled_duty(aimed, temperature)
+
+  spec next =
+    table.segments.find_where(segment => segment.start > temperature) else table.segments.size
+  prove table.segments[next - 1].start <= temperature <= table.end_of(next - 1)
+}
+
+// What leveling off makes of a segment whose base isn't above the next one's.
+proof fn leveled_at(aimed: [Segment], table: Table, index: Size, temperature: u8) {
+  require aimed.size <= 256,
+    covers_every_temperature(aimed),
+    are_leveled(aimed, table.segments, 256),
+    index < aimed.size
+
+  spec segment = aimed[index]
+  spec next = aimed.get(index + 1)
+
+  require segment.start <= temperature < start_of(aimed, index + 1, 256)
+  require if next is some(later) { segment.base <= later.base }
+
+  claim table.duty_at(temperature) == match next {
+    some(later) => min(segment.duty_at(temperature), Int(later.base))
+    none => segment.duty_at(temperature)
+  }
+
+  claim temperature == 255 or table.duty_at(temperature) <= table.duty_at(temperature + 1)
+
+  table_is_leveled_at(aimed, table, temperature)
+  if temperature < 255 { table_is_leveled_at(aimed, table, temperature + 1) }
+}
+
+// Whether the last segments are those of the points.
+spec fn ends_with_points(segments: [Segment], points: [Point]) -> Bool {
+  lead = segments.size - points.size
+  lead >= 0
+    and temperatures_rise(points)
+    and every index in 0..points.size { segments[index + lead] == segment_from(points, index) }
 }
 
 // Whether the first point is a step that's nearest the curve, and the rest are all its later ones.
@@ -214,8 +348,9 @@ spec fn is_rest_of(points: [Point], curve: Curve) -> Bool {
     and every index in 1..points.size { points[index] == curve.points[index + skipped] }
 }
 
-// The line rises by `rise` in `run` degrees. A segment covers the last `left` of them, and has
-// `gap` steps to go. `climb` is what the controller adds to its base, `degrees` past its start.
+// The line rises by `rise` twentieths in `run` degrees. A segment covers the last `left` of them,
+// and has `gap` twentieths to go. `climb` is the steps that the controller adds to its base,
+// `degrees` past its start.
 proof fn errors_add_up(
   run: Int,
   rise: Int,
@@ -225,30 +360,31 @@ proof fn errors_add_up(
   degrees: Int,
   climb: Int,
 ) {
-  require 0 <= degrees < left <= run <= 255, 0 <= gap <= 255, 0 <= rise <= 255
-  require slope == (256 * gap + left / 2) / left, climb == (slope * degrees + 128) / 256
+  require 0 <= degrees < left <= run <= 255, 0 <= gap, 0 <= rise
+  require slope == (256 * gap + 10 * left) / (20 * left), climb == (slope * degrees + 128) / 256
 
-  // These are the errors in the base and in the duty, times `run`.
+  // These are the errors in the base and in the duty, in twentieths, times `run`.
   spec base_error = rise * left - gap * run
-  spec error = base_error + climb * run - rise * degrees
+  spec error = base_error + 20 * climb * run - rise * degrees
 
-  require -run <= 2 * base_error <= run
+  require -10 * run < base_error <= 10 * run
 
-  claim -run < error < run
-  claim 0 <= climb <= gap
+  claim -20 * run < error < 20 * run
 
   // The slope is rounded by at most half a 256th, and the climb by at most half a step.
-  spec slope_error = slope * left - 256 * gap
+  spec slope_error = 20 * slope * left - 256 * gap
   spec climb_error = 256 * climb - slope * degrees
-  prove -left <= 2 * slope_error <= left
-  prove -128 <= climb_error <= 128
+  prove -10 * left <= slope_error <= 10 * left
+  prove -128 < climb_error <= 128
 
   // The base's error fades along the segment faster than the slope's grows.
   prove 256 * left * error
-    == 256 * base_error * (left - degrees) + climb_error * left * run + slope_error * degrees * run
-  prove -run * (left - degrees) <= 2 * base_error * (left - degrees) <= run * (left - degrees)
+    == 256 * base_error * (left - degrees)
+      + 20 * climb_error * left * run
+      + slope_error * degrees * run
+  prove -10 * run * (left - degrees) <= base_error * (left - degrees) <= 10 * run * (left - degrees)
   prove -128 * left * run <= climb_error * left * run <= 128 * left * run
-  prove -255 * degrees * run <= 2 * slope_error * degrees * run <= 255 * degrees * run
+  prove -2550 * degrees * run <= slope_error * degrees * run <= 2550 * degrees * run
 }
 
 // `start` is on the line from one point to the next, but for its rounding.
@@ -268,7 +404,14 @@ proof fn line_is_followed(
   require start.slope == slope_toward(start.start, start.base, to)
   require duty == start.base + (start.slope * (temperature - start.start) + 128) / 256
 
-  claim is_close(duty, exact)
+  spec top = to.duty().nearest_step()
+  claim start.base <= top and is_close(min(duty, Int(top)), exact)
+
+  prove at_start.numerator <= exact.numerator <= to.twentieths * (to.temperature - from.temperature)
+  if to.twentieths < 20 * start.base {
+    prove start.slope == 0
+    return
+  }
 
   errors_add_up(
     to.temperature - from.temperature,
@@ -281,27 +424,36 @@ proof fn line_is_followed(
   )
 }
 
-proof fn rest_is_followed_at(table: Table, curve: Curve, points: [Point], temperature: u8) {
-  require is_rest_of(points, curve), ends_with_points(table, points)
+proof fn rest_is_followed_at(
+  aimed: [Segment],
+  table: Table,
+  curve: Curve,
+  points: [Point],
+  temperature: u8,
+) {
+  require is_rest_of(points, curve), ends_with_points(aimed, points)
+  require aimed.size <= 256,
+    covers_every_temperature(aimed),
+    are_leveled(aimed, table.segments, 256)
   require points[0].temperature <= temperature
 
   claim is_followed_at(table, curve, temperature)
 
-  spec lead = table.segments.size - points.size
+  spec lead = aimed.size - points.size
   spec skipped = curve.points.size - points.size
   spec next = points.find_where(point => point.temperature > temperature) else points.size
   spec start = points[next - 1]
-  spec segment = table.segments[next - 1 + lead]
+  spec segment = aimed[next - 1 + lead]
   prove segment == segment_from(points, next - 1)
-  if next < points.size {
-    prove table.segments[next + lead] == segment_from(points, next)
+  if next < points.size { prove aimed[next + lead] == segment_from(points, next) }
+
+  // This is the segment for this temperature.
+  prove segment.start <= temperature < start_of(aimed, next + lead, 256)
+  prove segment.base == start.duty().nearest_step()
+  prove is_nearest(segment.base, curve.duty_at(start.temperature)) by {
+    if next > 1 { nearest_at_point(curve, next - 1 + skipped, segment.base) }
   }
 
-  // This is the segment that the controller uses at this temperature.
-  prove segment.start <= temperature <= table.end_of(next - 1 + lead)
-    and table.duty_at(temperature) == segment.duty_at(temperature)
-
-  prove is_nearest(segment.base, curve.duty_at(start.temperature))
   if next < points.size {
     prove points[next] == curve.points[next + skipped]
     line_is_followed(
@@ -314,6 +466,46 @@ proof fn rest_is_followed_at(table: Table, curve: Curve, points: [Point], temper
       curve.duty_at(temperature),
     )
   }
+
+  leveled_at(aimed, table, next - 1 + lead, temperature)
+  if temperature == start.temperature {
+    prove table.duty_at(temperature) == segment.base
+    nearest_meets_any_point(segment.base, curve, temperature)
+  } else {
+    prove every index, point in curve.points { point.temperature != temperature } by {
+      cases index < next + skipped
+    }
+  }
+}
+
+proof fn nearest_meets_any_point(duty: Int, curve: Curve, temperature: u8) {
+  require is_nearest(duty, curve.duty_at(temperature))
+
+  claim meets_any_point(duty, curve, temperature)
+
+  prove every index, point in curve.points {
+    if point.temperature == temperature { is_nearest(duty, point.duty()) }
+  } by {
+    nearest_at_point(curve, index, duty)
+  }
+}
+
+proof fn nearest_at_point(curve: Curve, index: Size, duty: Int) {
+  require index < curve.points.size
+
+  spec point = curve.points[index]
+  claim is_nearest(duty, curve.duty_at(point.temperature)) == is_nearest(duty, point.duty())
+
+  same_duty_rounds_alike(curve.duty_at(point.temperature), point, duty)
+}
+
+proof fn same_duty_rounds_alike(exact: ExactDuty, point: Point, duty: Int) {
+  require is_duty_of(exact, point)
+
+  claim is_nearest(duty, exact) == is_nearest(duty, point.duty())
+
+  prove 20 * (duty * exact.denominator - exact.numerator)
+    == (20 * duty - point.twentieths) * exact.denominator
 }
 
 proof fn compiled_table_is_sound_at(table: Table, curve: Curve, minimum: u8, temperature: u8) {

@@ -15,7 +15,11 @@ pub data ExactDuty { numerator: Int, denominator: Int } where denominator > 0
 // Some temperatures in a row, with both ends included.
 pub data Span { first: u8, last: u8 } where first <= last
 
-pub fn Point.duty(self) -> ExactDuty { ExactDuty { numerator: @twentieths, denominator: 20 } }
+pub fn Point.duty(self) -> ExactDuty {
+  claim result.denominator == 20 and is_duty_of(result, self)
+
+  ExactDuty { numerator: @twentieths, denominator: 20 }
+}
 
 // Halves are rounded up.
 pub spec fn is_nearest(duty: Int, exact: ExactDuty) -> Bool {
@@ -23,7 +27,7 @@ pub spec fn is_nearest(duty: Int, exact: ExactDuty) -> Bool {
 }
 
 pub fn ExactDuty.nearest_step(self) -> u8 {
-  require 0 <= @numerator <= 255 * @denominator
+  require 0 <= @numerator <= 255 * @denominator, @denominator <= 20 * 255
 
   claim is_nearest(result, self)
 
@@ -40,7 +44,7 @@ pub fn is_in_order(points: [Point]) -> Bool {
   }
 }
 
-spec fn is_duty_of(exact: ExactDuty, point: Point) -> Bool {
+pub spec fn is_duty_of(exact: ExactDuty, point: Point) -> Bool {
   20 * exact.numerator == point.twentieths * exact.denominator
 }
 
@@ -53,7 +57,7 @@ pub spec fn is_on_line(exact: ExactDuty, from: Point, to: Point, temperature: In
 }
 
 pub fn Curve.duty_at(self, temperature: u8) -> ExactDuty {
-  claim 0 <= result.numerator <= 255 * result.denominator
+  claim 0 <= result.numerator <= 255 * result.denominator and result.denominator <= 20 * 255
   claim every point in @points {
     if point.temperature == temperature { is_duty_of(result, point) }
   }
@@ -171,6 +175,9 @@ proof fn next_degree_keeps_up(curve: Curve, temperature: u8, duty: u8) {
     // The next degree is a point, and the line up to it never passes its duty.
     prove is_duty_of(there, curve.points[next])
     prove 20 * here.numerator <= curve.points[next].twentieths * here.denominator
+    prove if here.numerator >= duty * here.denominator {
+      curve.points[next].twentieths >= 20 * duty
+    }
   } else {
     // Both are on the same line.
     prove here.denominator == there.denominator and here.numerator <= there.numerator

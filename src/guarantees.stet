@@ -65,7 +65,7 @@ pub spec fn follows(table: Table, curve: Curve, minimum: u8) -> Bool {
   }
 }
 
-// So a fan that's meant to be off or at full speed really is.
+// A point that's a whole step is met exactly, unless it's held.
 pub spec fn meets_points(table: Table, curve: Curve, minimum: u8) -> Bool {
   every point in curve.points {
     is_held(point.duty(), minimum) or is_nearest(table.duty_at(point.temperature), point.duty())
@@ -84,6 +84,16 @@ pub spec fn is_sound(table: Table, curve: Curve, minimum: u8) -> Bool {
 pub spec fn are_sound(tables: [Table], curves: [Curve], minimum: u8) -> Bool {
   tables.size == curves.size
     and every sensor in 0..tables.size { is_sound(tables[sensor], curves[sensor], minimum) }
+}
+
+// A fan that's meant to be off or at full speed really is, whatever its minimum.
+pub proof fn off_and_full_speed_are_exact(table: Table, curve: Curve, minimum: u8) {
+  require is_sound(table, curve, minimum)
+
+  claim every point in curve.points {
+    (point.twentieths != 0 or table.duty_at(point.temperature) == 0)
+      and (point.twentieths != 20 * 255 or table.duty_at(point.temperature) == 255)
+  }
 }
 
 // The sensors needn't read the same temperature, here or in the next two lemmas.

@@ -106,13 +106,24 @@ spec fn is_image_for_file(bytes: [u8], source: cli.File) -> Bool {
   }
 }
 
+fn compile_all(file: CurveFile) -> List<Table> {
+  claim are_sound(result, file.curves, file.minimum)
+  claim every sensor, curve in file.curves {
+    result[sensor] == compiler.compile(curve, file.minimum)
+  }
+
+  claim every table in result { names.is_allowed(table.name) }
+
+  file.curves.map(curve => compiler.compile(curve, file.minimum))
+}
+
 fn build_image(file: CurveFile) -> Checked<List<u8>> fails checker.Rejection {
   require 1 <= file.curves.size <= image.max_sensors
 
   // The checks never turn down curves that could be read.
   claim succeeds
 
-  tables = file.curves.map(curve => compiler.compile(curve, file.minimum))
+  tables = compile_all(file)
   checker.approve(file.curves, file.minimum, tables, image.encode(tables))
 }
 
