@@ -1,8 +1,7 @@
 // Turns a curve into the segments that the controller can follow.
 import ./controller { Segment, Table, covers_every_temperature }
 import ./curves {
-  Curve, ExactDuty, Point, Span, curve_never_falls, is_duty_of, is_held, is_in_order, is_nearest,
-  is_on_line,
+  Curve, ExactDuty, Point, Span, curve_never_falls, is_held, is_in_order, is_nearest, is_on_line,
 }
 import ./guarantees { is_accurate, is_at_least, is_sound, is_stalling }
 
@@ -495,17 +494,6 @@ proof fn nearest_at_point(curve: Curve, index: Size, duty: Int) {
 
   spec point = curve.points[index]
   claim is_nearest(duty, curve.duty_at(point.temperature)) == is_nearest(duty, point.duty())
-
-  same_duty_rounds_alike(curve.duty_at(point.temperature), point, duty)
-}
-
-proof fn same_duty_rounds_alike(exact: ExactDuty, point: Point, duty: Int) {
-  require is_duty_of(exact, point)
-
-  claim is_nearest(duty, exact) == is_nearest(duty, point.duty())
-
-  prove 20 * (duty * exact.denominator - exact.numerator)
-    == (20 * duty - point.twentieths) * exact.denominator
 }
 
 proof fn compiled_table_is_sound_at(table: Table, curve: Curve, minimum: u8, temperature: u8) {

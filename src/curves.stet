@@ -44,7 +44,7 @@ pub fn is_in_order(points: [Point]) -> Bool {
   }
 }
 
-pub spec fn is_duty_of(exact: ExactDuty, point: Point) -> Bool {
+spec fn is_duty_of(exact: ExactDuty, point: Point) -> Bool {
   20 * exact.numerator == point.twentieths * exact.denominator
 }
 
@@ -140,8 +140,6 @@ pub proof fn curve_never_falls(curve: Curve, temperature: u8, duty: u8) {
     if cooler <= temperature {
       keeps_up(curve.duty_at(cooler), curve.duty_at(temperature), duty)
     }
-  } by {
-    never_falls_to(curve, cooler, temperature, duty)
   }
 }
 
@@ -174,7 +172,6 @@ proof fn next_degree_keeps_up(curve: Curve, temperature: u8, duty: u8) {
   if next < curve.points.size and curve.points[next].temperature == temperature + 1 {
     // The next degree is a point, and the line up to it never passes its duty.
     prove is_duty_of(there, curve.points[next])
-    prove 20 * here.numerator <= curve.points[next].twentieths * here.denominator
     prove if here.numerator >= duty * here.denominator {
       curve.points[next].twentieths >= 20 * duty
     }
