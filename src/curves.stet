@@ -30,6 +30,9 @@ pub fn ExactDuty.nearest_step(self) -> u8 {
   require 0 <= @numerator <= 255 * @denominator, @denominator <= 20 * 255
 
   claim is_nearest(result, self)
+  claim every duty: u8 {
+    if @numerator <= duty * @denominator { result <= duty }
+  }
 
   u8((2 * @numerator + @denominator) / (2 * @denominator))
 }
