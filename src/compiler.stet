@@ -1,7 +1,7 @@
 // Turns a curve into the segments that the controller can follow.
 import ./controller { Segment, Table, covers_every_temperature }
 import ./curves {
-  Curve, ExactDuty, Point, Span, curve_never_falls, is_held, is_in_order, is_nearest, is_on_line,
+  Curve, ExactDuty, Point, Span, curve_never_falls, is_held, is_nearest, is_on_line,
 }
 import ./guarantees { is_accurate, is_at_least, is_sound, is_stalling }
 
@@ -82,6 +82,10 @@ fn compile_held(curve: Curve, minimum: u8, held: Span) -> Table {
   if held.last < 255 {
     points = points_from(curve, held.last + 1)
     proof temperatures_spread_out(points, points.size - 1)
+
+    // The rest starts no lower than the minimum, so leveling off leaves the held segment alone.
+    prove points[0].duty().nearest_step() >= minimum
+    prove segments_from(points)[0].base >= minimum
     segments.append(segments_from(points))
   }
 
@@ -421,6 +425,11 @@ proof fn line_is_followed(
     temperature - start.start,
     duty - start.base,
   )
+
+  // The segment is close, and the line never gets more than half a step above the point's step.
+  prove is_close(duty, exact)
+  prove to.twentieths < 20 * (top + 1)
+  prove exact.numerator < (top + 1) * exact.denominator
 }
 
 proof fn rest_is_followed_at(
