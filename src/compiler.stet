@@ -330,7 +330,6 @@ proof fn leveled_at(aimed: [Segment], table: Table, index: Size, temperature: u8
   claim temperature == 255 or table.duty_at(temperature) <= table.duty_at(temperature + 1)
 
   table_is_leveled_at(aimed, table, temperature)
-  if temperature < 255 { table_is_leveled_at(aimed, table, temperature + 1) }
 }
 
 // Whether the last segments are those of the points.
@@ -426,9 +425,10 @@ proof fn line_is_followed(
     duty - start.base,
   )
 
-  // The segment is close, and the line never gets more than half a step above the point's step.
+  // The segment is close as it was aimed.
   prove is_close(duty, exact)
-  prove to.twentieths < 20 * (top + 1)
+
+  // So is a level one at the point's step, since the line never gets a whole step above that.
   prove exact.numerator < (top + 1) * exact.denominator
 }
 
