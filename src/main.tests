@@ -514,3 +514,42 @@ test "a mistake in a percentage is reported, and nothing is written" with scenar
     expect read_file_bytes("f.bin") is none
   })
 }
+
+fn warning(line_number: Int, duty: Int) -> Text {
+  "fanimage: c.txt:{line_number}: this line has no %, so {duty} means {duty} of 255\n"
+}
+
+test "a line that may have forgotten its % is warned of, before any held sensor" with scenarios {
+  (text, stderr) = each(
+    (
+      "minimum = 20%\ncpu: 30=20 85=100\n",
+      "fanimage: c.txt:2: this line has no %, so 100 means 100 of 255\n"
+        + "fanimage: cpu is held at 51 for temperatures 0 to 51\n",
+    ),
+    (
+      "cpu: 30=0% 85=100%\nidle: 0=0\ncase: 20=60 70=101\nminimum = 20  # 20% by the data sheet\n",
+      warning(4, 20) + "fanimage: cpu is held at 20 for temperatures 31 to 34\n",
+    ),
+    (
+      "a: 0=1\n\nminimum = 001\nb: 0=0 1=0100\nc: 0=0%",
+      warning(1, 1) + warning(3, 1) + warning(4, 100),
+    ),
+    ("minimum = 0%\ncpu: 0=9", warning(2, 9)),
+    ("minimum = 20  # 20%\ncpu: 30=20 85=100  # 100%\n# gpu: 0=9%", ""),
+  )
+  with_tool(() => {
+    write_file("c.txt", text)
+    expect run_command("compile c.txt -o f.bin") == CommandResult { stderr }
+  })
+}
+
+test "a build that fails gives no warning" with scenarios {
+  with_tool(() => {
+    write_file("c.txt", "gpu: 0=9%\ncpu: 0=9\n")
+    write_file("bad.txt", "gpu: 0=9%\ncpu: 0=9\ndrive:\n")
+    expect run_command("compile c.txt -o none/f.bin")
+      == failure(3, "\"none/f.bin\": no such file or folder")
+    expect run_command("compile bad.txt -o f.bin")
+      == failure(1, "bad.txt:3: a curve needs at least one point")
+  })
+}
