@@ -553,3 +553,45 @@ test "a build that fails gives no warning" with scenarios {
       == failure(1, "bad.txt:3: a curve needs at least one point")
   })
 }
+
+data DrawnLine {
+  is_blank: Bool,
+  is_in_percent: Bool,
+  has_percent_in_comment: Bool,
+  duties: [u8; 2],
+}
+
+test "just the lines that could have meant percent are warned of" (
+  lines: [DrawnLine; 4],
+  minimum_at: u8,
+) with scenarios {
+  var text = "", has_percentage = false, warnings = ""
+  for index, line in lines {
+    (sign, limit) = if line.is_in_percent { ("%", 101) } else { ("", 256) }
+    (one, other) = (Int(line.duties[0]) % limit, Int(line.duties[1]) % limit)
+    (low, high) = (min(one, other), max(one, other))
+    if not line.is_blank {
+      is_minimum = index == minimum_at % 5
+      text.add(
+        if is_minimum {
+          "minimum = {high}{sign}"
+        } else {
+          "s{index}: 9={low}{sign} 99={high}{sign}"
+        }
+      )
+
+      if line.is_in_percent { has_percentage = true }
+      if not line.is_in_percent and 1 <= high <= 100 { warnings.add(warning(index + 1, high)) }
+    }
+
+    text.add(if line.has_percent_in_comment { "# 0=50%\n" } else { "\n" })
+  }
+
+  expected = if has_percentage { warnings } else { "" }
+  with_tool(() => {
+    write_file("c.txt", text + "idle: 0=0")
+    outcome = run_command("compile c.txt -o f.bin")
+    expect outcome.exit_code == 0 and outcome.stderr.starts_with(expected)
+    expect outcome.stderr.trim_prefix(expected).lines().all(line => line.contains(" is held at "))
+  })
+}
