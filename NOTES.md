@@ -38,6 +38,8 @@ None.
 - A message about points that fall, are out of order or mix the two forms gives each duty as it was
   written, with any leading zeros. A point that mixes the forms is reported for that, even if it
   also falls or is out of order.
+- A warning of a forgotten `%` gives the line's highest duty, without any leading zeros. A
+  percentage of 0% is enough to turn the warnings on.
 - A sensor's name is what comes before the colon, without the ASCII spaces around it. Two sensors
   can't share one, and upper and lower case differ.
 - A refused name's message gives the first character at fault, by its code if it isn't visible

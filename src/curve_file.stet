@@ -27,7 +27,10 @@ pub table FalseEnd    | mark: Str       | description: Str {
 }
 
 // The minimum is 0 if the file doesn't give one.
-pub data CurveFile { curves: List<Curve>, minimum: u8 }
+pub data CurveFile { curves: List<Curve>, minimum: u8, suspect_lines: List<DutyLine> = [] }
+
+// A sensor's line or the minimum's.
+pub data DutyLine { line_number: Int, is_in_percent: Bool, highest: Twentieths }
 
 pub data Mistake { line_number: Int, problem: Problem }
 
@@ -90,10 +93,12 @@ pub fn parse(text: Str) -> CurveFile fails Mistake {
   // No line is skipped or misread, and every file that keeps to the syntax is accepted.
   claim if succeeds { spells_file(text, result) }
   claim every file: CurveFile {
-    if spells_file(text, file) { succeeds and result == file }
+    if spells_file(text, file) {
+      succeeds and result.curves == file.curves and result.minimum == file.minimum
+    }
   }
 
-  var curves = List<Curve>(), minimum: u8? = none
+  var curves = List<Curve>(), minimum: u8? = none, duty_lines = List<DutyLine>()
   lines = text.lines()
   for index, line in lines {
     invariant lines_spell_curves(lines[..index], curves)
@@ -122,6 +127,7 @@ pub fn parse(text: Str) -> CurveFile fails Mistake {
       duty = parse_minimum(number.trim())
         else fail Mistake { line_number, problem: :bad_minimum(number.trim()) }
       minimum = duty
+      duty_lines.push(duty_line(line_number, content, 20 * Int(duty)))
       continue
     }
 
@@ -133,10 +139,22 @@ pub fn parse(text: Str) -> CurveFile fails Mistake {
     }
 
     if curves.size == max_sensors { fail Mistake { line_number, problem: :too_many_sensors } }
+    duty_lines.push(duty_line(line_number, content, curve.points[curve.points.size - 1].twentieths))
     curves.push(curve)
   }
 
-  CurveFile { curves, minimum: minimum else 0 }
+  CurveFile { curves, minimum: minimum else 0, suspect_lines: may_lack_percent(duty_lines) }
+}
+
+// No name holds a %, so one that's outside the comment belongs to a duty.
+fn duty_line(line_number: Int, content: Str, highest: Twentieths) -> DutyLine {
+  DutyLine { line_number, is_in_percent: content.has('%'), highest }
+}
+
+// The lines in steps that could have meant percent, if any other line does. 0 is the same in both.
+fn may_lack_percent(lines: [DutyLine]) -> List<DutyLine> {
+  if not lines.any(line => line.is_in_percent) { return [] }
+  lines.filter(line => not line.is_in_percent and 0 < line.highest <= 20 * 100)
 }
 
 // One that has only blanks after it hides nothing.

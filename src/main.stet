@@ -137,7 +137,7 @@ fn compile_file(source: cli.File, out: cli.File) fails Failure {
   claim succeeds == (io.save returned _)
   claim io.save.calls.size <= 1
 
-  // A build that fails reports no sensor as held.
+  // A build that fails gives no warning, and reports no sensor as held.
   claim before Log.line(_) { io.save returned _ }
 
   // Curves that can be parsed are never refused, unless their file is too large.
@@ -171,10 +171,20 @@ fn compile_file(source: cli.File, out: cli.File) fails Failure {
   }
 
   checker.save(out.path(), checked) catch e { fail Failure.write_failed("{e}") }
+
+  // The image is saved by now, so it isn't a failure if these lines are lost.
+  report_suspect_lines(source, file)
   report_held(file)
 }
 
-// The image is saved by now, so it isn't a failure if these lines are lost.
+fn report_suspect_lines(source: cli.File, file: CurveFile) {
+  for line in file.suspect_lines {
+    steps = line.highest / 20
+    place = "{source.text()}:{line.line_number}"
+    report("{place}: this line has no %, so {steps} means {steps} of 255")
+  }
+}
+
 fn report_held(file: CurveFile) {
   for curve in file.curves {
     held = curve.held_span(file.minimum) else continue

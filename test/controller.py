@@ -97,6 +97,12 @@ def try_curves(curves, minimum=None):
             print(f"{name}:", *(f"{point[0]}={point[1]}" for point in points), file=file)
         if minimum is not None:
             print(f"minimum = {minimum}", file=file)
+    highest = [points[-1][1] for points in curves.values()] + [minimum or 0]
+    reports = ""
+    if any(isinstance(written, str) for written in highest):
+        for number, written in enumerate(highest, 1):
+            if written in range(1, 101):
+                reports += f"fanimage: curves.txt:{number}: this line has no %, so {written} means {written} of 255\n"
     option = str(minimum or 0)
     minimum = math.ceil(in_steps(minimum or 0))
     curves = {name: [(point[0], in_steps(point[1])) for point in points] for name, points in curves.items()}
@@ -106,7 +112,7 @@ def try_curves(curves, minimum=None):
         tables = load(file.read())
     assert list(tables) == list(curves)
 
-    wanted, reports = {}, ""
+    wanted = {}
     for name, points in curves.items():
         written = [exact(points, temperature) for temperature in range(256)]
         held = [temperature for temperature in range(256) if 0 < written[temperature] < minimum]
@@ -219,13 +225,14 @@ for minimum in None, "2%":
 try_curves({f"{number:0255}": random_percent_curve(256) for number in range(255)})
 assert os.path.getsize("fan.bin") == 326_919
 
-# Losing the lines about held sensors doesn't fail a build, and losing a listing doesn't hide a stall.
+# Losing the warnings and the lines about held sensors doesn't fail a build, and losing a listing
+# doesn't hide a stall.
 reader, closed_pipe = os.pipe()
 os.close(reader)
 full_disk = [os.open("/dev/full", os.O_WRONLY)] if os.access("/dev/full", os.W_OK) else []
 for lost in closed_pipe, *full_disk:
     command = [os.environ["PROGRAM"], "compile", "/dev/stdin", "-o", "held.bin"]
-    result = subprocess.run(command, input=b"minimum = 51\ncpu: 0=9\ngpu: 0=9", stdout=subprocess.PIPE, stderr=lost)
+    result = subprocess.run(command, input=b"minimum = 51\ncpu: 0=9\ngpu: 0=9%", stdout=subprocess.PIPE, stderr=lost)
     assert (result.returncode, result.stdout) == (0, b"")
     command = [os.environ["PROGRAM"], "decode", "held.bin", "--minimum", "52"]
     result = subprocess.run(command, stdout=lost, stderr=subprocess.PIPE)
