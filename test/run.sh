@@ -29,6 +29,19 @@ expect_exit 2 compile case.txt -o hard.txt
 grep -q '^cpu:' case.txt
 grep -q '^cpu:' hard.txt
 
+# A pipe hides where the curves came from, and a link counts as what it leads to.
+cp case.txt other.txt
+cat other.txt | expect_exit 2 compile /dev/stdin -o other.txt
+ln -s other.txt other.bin
+expect_exit 2 compile case.txt -o other.bin
+grep -q "other.bin: it isn't a fan controller image" err
+cmp case.txt other.txt
+
+printf 'FAN1 cut short' > other.txt
+expect_exit 0 compile case.txt -o other.bin
+test -L other.bin
+cmp fan.bin other.txt
+
 if [ -w /dev/full ]; then
   code=0
   "$PROGRAM" decode fan.bin > /dev/full 2> err || code=$?
