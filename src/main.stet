@@ -47,6 +47,9 @@ claim before io.save(path, _) {
   every io.read_text(source, _) returned _ { io.is_same_file(source, path) returned false }
 }
 
+// Nor does it replace any other file that has something in it, unless that starts as an image does.
+claim before io.save(path, _) { has_nothing_to_lose(path) }
+
 // What's saved survives a power cut.
 claim before io.save(_, _, durable) { durable }
 
@@ -104,6 +107,14 @@ spec fn is_image_for_file(bytes: [u8], source: cli.File) -> Bool {
         tables[sensor] == compiler.compile(curve, file.minimum)
       }
   }
+}
+
+// Whether there's no file at the path, or what was read of it shows that it's empty or an image.
+spec fn has_nothing_to_lose(path: Path) -> Bool {
+  (any io.stat(seen) returned stat { seen == path and stat?.kind != :file })
+    or every contents: List<u8> {
+      if io.holds(path.display(), contents) { contents.size == 0 or contents.starts_with("FAN1") }
+    }
 }
 
 fn compile_all(file: CurveFile) -> List<Table> {
