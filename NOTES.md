@@ -1,7 +1,9 @@
 # Notes
 
 ## Open questions
-None.
+- Should `-o` also spare a curves file that starts with `FAN1`, as in `FAN1: 30=40 80=255`? That's
+  an allowed name, and a common one for a fan header. Rule 16 takes such a file for a damaged image,
+  so a slip after `-o` replaces it, unless it's also named as the curves.
 
 ## Rules that must always hold
 1. The fan never slows down because a sensor got hotter, at any temperature from 0 to 255.
@@ -28,6 +30,7 @@ None.
 13. A curve whose percentages are all whole steps gives the same table as that curve in steps.
 14. A minimum that lies between two steps counts as the step above, in the file and in the option.
 15. A line that mixes percentages and steps is refused, even for a bare 0.
+16. `compile` never changes an existing file that has anything in it, unless it starts with `FAN1`.
 
 ## Other rules
 - Each sensor has its own temperature and its own table, and each table is checked. So the rules
@@ -64,7 +67,7 @@ None.
 - A sensor that's held at one temperature is reported in the same words: `temperatures 36 to 36`.
 - `compile` stops reading, writes nothing and exits with 1 once a file is larger than 4 MiB,
   whatever else is wrong with it.
-- `compile` replaces an existing image, but refuses to replace the curves file itself.
+- `compile` refuses to replace the curves file itself, with 2, even if it starts with `FAN1`.
 - `decode` prints nothing of a damaged image. If a whole image has a duty that falls or goes past
   255, it prints the listing, reports the first fault and exits with 1. An image doesn't hold its
   curves, so `decode` can't check how closely it follows them.

@@ -3,7 +3,7 @@ import crc
 import cursor { Cursor }
 import ./controller { Name, Segment, Table, covers_every_temperature }
 
-const magic = "FAN1"
+pub const magic = "FAN1"
 const checksum_size = 4
 
 // The count of sensors is stored in one byte.

@@ -12,6 +12,7 @@ import ./curve_file { CurveFile }
 import ./guarantees { are_safe, are_sound }
 import ./image
 import ./names
+import ./output
 import ./review
 
 // Only `compile` saves, where the user asked it to, and the image is for the file that they named.
@@ -57,7 +58,15 @@ claim before io.save(_, _, durable) { durable }
 claim before io.read(_, max_bytes) { max_bytes <= 4_194_304 }
 claim before io.read_text(_, max_bytes) { max_bytes <= 4_194_304 }
 
-claim never uses files except [io.read, io.read_text, io.is_same_file, io.save]
+claim never uses files except [
+  io.read,
+  io.read_text,
+  io.is_same_file,
+  io.stat,
+  io.open,
+  io.File.read_at,
+  io.save,
+]
 
 // Builds the binary image that a fan controller runs, or shows what's in one.
 data Options { command: Command }
@@ -173,19 +182,26 @@ fn compile_file(source: cli.File, out: cli.File) fails Failure {
     fail Failure.refused("the image failed its checks: {rejection.message()}")
   }
 
-  is_source = io.is_same_file(source.path(), out.path()) catch e {
-    fail Failure.write_failed("{e}")
-  }
-
-  if is_source {
-    fail Failure.cannot_start("{out.text()}: the image would replace its own curves")
-  }
-
-  checker.save(out.path(), checked) catch e { fail Failure.write_failed("{e}") }
+  write_image(source, out, checked) catch io.Error(e) { fail Failure.write_failed("{e}") }
 
   // The image is saved by now, so it isn't a failure if these lines are lost.
   report_suspect_lines(source, file)
   report_held(file)
+}
+
+fn write_image(source: cli.File, out: cli.File, checked: Checked<List<u8>>) {
+  // Curves can start as an image does, with a sensor named FAN1.
+  if io.is_same_file(source.path(), out.path()) {
+    fail Failure.cannot_start("{out.text()}: the image would replace its own curves")
+  }
+
+  if io.stat(out.path())?.kind == :file and not output.is_empty_or_image(out.path()) {
+    fail Failure.cannot_start(
+      "{out.text()}: it isn't a fan controller image, so it wasn't replaced"
+    )
+  }
+
+  checker.save(out.path(), checked)
 }
 
 fn report_suspect_lines(source: cli.File, file: CurveFile) {
@@ -306,7 +322,13 @@ fn main() -> u8 {
     2 => (any io.read_text(_, _) failed e { e.reason is not :too_large })
       or io.read failed _
       or io.is_same_file returned true
-    3 => io.is_same_file failed _ or io.save failed _ or io.write_stdout failed _
+      or output.is_empty_or_image returned false
+    3 => io.is_same_file failed _
+      or io.stat failed _
+      or io.open failed _
+      or io.File.read_at failed _
+      or io.save failed _
+      or io.write_stdout failed _
     141 => any io.write_stdout(_) failed e { e.reason is :closed }
     else => false
   }
