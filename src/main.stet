@@ -48,7 +48,7 @@ claim before io.save(path, _) {
   every io.read_text(source, _) returned _ { io.is_same_file(source, path) returned false }
 }
 
-// Nor does it replace any other file that has something in it, unless that starts as an image does.
+// Nor does it go to anything that's already there, but a file that's empty or starts as it does.
 claim before io.save(path, _) { has_nothing_to_lose(path) }
 
 // What's saved survives a power cut.
@@ -118,12 +118,16 @@ spec fn is_image_for_file(bytes: [u8], source: cli.File) -> Bool {
   }
 }
 
-// Whether there's no file at the path, or what was read of it shows that it's empty or an image.
+// Whether nothing is at the path, or a file whose reads have shown that it's empty or an image.
 spec fn has_nothing_to_lose(path: Path) -> Bool {
-  (any io.stat(seen) returned stat { seen == path and stat?.kind != :file })
-    or every contents: List<u8> {
-      if io.holds(path.display(), contents) { contents.size == 0 or contents.starts_with("FAN1") }
+  any io.stat(seen) returned stat {
+    seen == path and match stat {
+      none => true
+      some(found) => found.kind == :file and every contents: List<u8> {
+        if io.holds(path.display(), contents) { contents.size == 0 or contents.starts_with("FAN1") }
+      }
     }
+  }
 }
 
 fn compile_all(file: CurveFile) -> List<Table> {

@@ -93,6 +93,25 @@ test "curves that start like an image aren't replaced by their own" with scenari
   })
 }
 
+test "nothing in /dev or /sys gets an image, even if its name is free" with scenarios {
+  with_tool(() => {
+    write_file("/dev/ttyS0", "")
+    write_file("/sys/pwm1", each("", "255"))
+    out = each("/dev/ttyS0", "/dev/ttyUSB0", "/sys/pwm1")
+    before = read_file(out)
+    expect run_command("compile case.txt -o {out}").exit_code == 3
+    expect read_file(out) == before
+  })
+}
+
+test "the null device takes an image, and held sensors are still reported" with scenarios {
+  with_tool(() => {
+    write_file("c.txt", "minimum = 51\ncpu: 0=9")
+    expect run_command("compile c.txt -o /dev/null")
+      == CommandResult { stderr: "fanimage: cpu is held at 51 for temperatures 0 to 255\n" }
+  })
+}
+
 test "a file that can't be read or written is reported" with scenarios {
   with_tool(() => {
     expect run_command("compile none -o fan.bin") == failure(2, "\"none\": no such file or folder")

@@ -45,3 +45,53 @@ assert b"FAN1" not in Path("both.bin").read_bytes()
 with open("part.bin", "wb") as file:
     assert build("/dev/stdout", "large.txt", stdout=file, preexec_fn=limit_file_size) == 3
 assert Path("part.bin").read_bytes() == b""
+
+# However a descriptor is named and wherever it leads, it's refused, and gets nothing of the image.
+os.symlink("/dev", "devices")
+reader, pipe = os.pipe()
+for number, stream in enumerate(["stdin", "stdout", "stderr"]):
+    os.symlink(f"/dev/{stream}", stream)
+    names = [f"/dev/{stream}", f"//dev/./{stream}", f"/dev/fd/{number}", f"/proc/self/fd/{number}"]
+    for out in *names, stream, f"devices/{stream}":
+        assert build(out, **{stream: subprocess.DEVNULL}) == 3, out
+        for ends in (reader, pipe), (screen, terminal):
+            assert build(out, **{stream: ends[1]}) == 3, out
+            assert b"FAN1" not in received(*ends), out
+
+        # The last of these is the curves file itself.
+        for before in b"", b"FAN1 cut short", b"notes", b"cpu: 0=9":
+            Path("behind").write_bytes(before)
+            with open("behind", "ab") as file:
+                curves = "behind" if before.startswith(b"cpu") else "held.txt"
+                assert build(out, curves, **{stream: file}) == 3, (out, before)
+            after = Path("behind").read_bytes()
+            assert after == before or stream == "stderr", (out, before)
+            assert after.startswith(before) and b"FAN1" not in after[len(before) :], (out, before)
+
+# So is whatever else isn't an ordinary file, even if the system lists it as one. Links are too.
+os.mkfifo("fifo")
+os.mkdir("folder")
+others = ["fifo", "folder", os.ttyname(terminal), "/dev/zero", "/proc/version", "/sys/kernel/fscaps"]
+for number, out in enumerate(filter(os.path.exists, others)):
+    os.symlink(out, f"link{number}")
+    assert (build(out), build(f"link{number}")) == (3, 3), out
+assert received(screen, terminal) == b""
+
+# The null device takes an image under any name.
+os.symlink("/dev/null", "null")
+os.symlink("null", "null_again")
+for out in "/dev/null", "//dev/null", "null", "null_again":
+    assert build(out, stdout=subprocess.DEVNULL) == 0, out
+assert os.path.islink("null")
+
+# So does an ordinary file, even one that standard output also leads to, or a link to a free name.
+os.symlink("folder/new.bin", "new.bin")
+with open("fan.bin", "wb") as file:
+    assert (build("fan.bin", stdout=file, stderr=file), build("new.bin")) == (0, 0)
+image = Path("fan.bin").read_bytes()
+assert len(image) == 27 and Path("folder/new.bin").read_bytes() == image
+
+# A write that fails leaves the old image or none, and no other file.
+for out in "folder/new.bin", "folder/newer.bin":
+    assert build(out, "large.txt", preexec_fn=limit_file_size) == 3
+assert os.listdir("folder") == ["new.bin"] and Path("folder/new.bin").read_bytes() == image
