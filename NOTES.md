@@ -12,7 +12,8 @@
    at 0 asks for 0. A percentage counts as exactly that share of 255, with no rounding.
 3. A duty never goes past 255, where a byte would wrap around and stop the fan.
 4. Decoding a written image gives back exactly the segments that were compiled.
-5. No image is written unless it has passed the checks, and a failed build never leaves part of one.
+5. No image is written unless it has passed the checks, and no build leaves part of one, wherever
+   `-o` points.
 6. An image is for the curves file that the user named. It has one table for each sensor there,
    under that sensor's name.
 7. `decode` never succeeds on an image in which any sensor's duty falls or goes past 255, or in
@@ -68,6 +69,8 @@
 - `compile` stops reading, writes nothing and exits with 1 once a file is larger than 4 MiB,
   whatever else is wrong with it.
 - `compile` refuses to replace the curves file itself, with 2, even if it starts with `FAN1`.
+- Nothing in /proc or /sys counts as an ordinary file, and no file is made in /dev, except in
+  /dev/shm. An output that's refused for its kind gives 3, even if it leads to the curves file.
 - `decode` prints nothing of a damaged image. If a whole image has a duty that falls or goes past
   255, it prints the listing, reports the first fault and exits with 1. An image doesn't hold its
   curves, so `decode` can't check how closely it follows them.

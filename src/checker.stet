@@ -137,7 +137,18 @@ fn check_exactly(table: Table, temperature: u8, expected: u8) fails Rejection {
   }
 }
 
-pub fn save(path: Path, checked: Checked<List<u8>>) fails io.Error { io.save(path, reveal checked) }
+pub fn save(path: Path, checked: Checked<List<u8>>) fails io.Error {
+  save_whole(path, reveal checked)
+}
+
+// `io.save` would write straight to a path in /dev or /sys, which `io.save_with` refuses.
+fn save_whole(path: Path, bytes: [u8]) fails io.Error {
+  claim succeeds == (io.save_with returned _)
+  claim io.save_with.calls.size == 1
+  claim before io.save_with(saved, _, _) { saved == path }
+
+  io.save_with(path, add => add(bytes))
+}
 
 // A claim can't open the seal itself, so the one on `approve` looks through this.
 fn contents(checked: Checked<List<u8>>) -> [u8] { reveal checked }

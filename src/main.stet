@@ -16,7 +16,7 @@ import ./output
 import ./review
 
 // Only `compile` saves, where the user asked it to, and the image is for the file that they named.
-claim before io.save(path, bytes) {
+claim before checker.save_whole(path, bytes) {
   any cli.read<Options>(_, _, _, _, _) returned options {
     options.command is :compile(source, compile)
       and path == compile.out.path()
@@ -25,34 +25,36 @@ claim before io.save(path, bytes) {
 }
 
 // Every name in what's saved keeps to the rule for curves files.
-claim before io.save(_, bytes) {
+claim before checker.save_whole(_, bytes) {
   image.decode(bytes) returns tables and every table in tables { names.is_allowed(table.name) }
 }
 
 // What's saved is an image that `decode` accepts, with no minimum or with that of its curves.
-claim before io.save(_, bytes) { is_safe_image(bytes, 0) and bytes.size <= image.max_size }
+claim before checker.save_whole(_, bytes) {
+  is_safe_image(bytes, 0) and bytes.size <= image.max_size
+}
 
-claim before io.save(_, bytes) {
+claim before checker.save_whole(_, bytes) {
   every io.read_text(_, _) returned text {
     curve_file.parse(text) returns file and is_safe_image(bytes, file.minimum)
   }
 }
 
 // The checks ran on these very bytes.
-claim before io.save(_, bytes) {
+claim before checker.save_whole(_, bytes) {
   any checker.approve(_, _, _, approved) returned _ { approved == bytes }
 }
 
 // The image never replaces its own curves.
-claim before io.save(path, _) {
+claim before checker.save_whole(path, _) {
   every io.read_text(source, _) returned _ { io.is_same_file(source, path) returned false }
 }
 
 // Nor does it go to anything that's already there, but a file that's empty or starts as it does.
-claim before io.save(path, _) { has_nothing_to_lose(path) }
+claim before checker.save_whole(path, _) { has_nothing_to_lose(path) }
 
 // What's saved survives a power cut.
-claim before io.save(_, _, durable) { durable }
+claim before io.save_with(_, durable, _) { durable }
 
 // No input is read without a limit, so an endless one can't use up the memory.
 claim before io.read(_, max_bytes) { max_bytes <= 4_194_304 }
@@ -62,11 +64,13 @@ claim never uses files except [
   io.read,
   io.read_text,
   io.is_same_file,
-  io.stat,
+  output.destination,
   io.open,
   io.File.read_at,
-  io.save,
+  io.save_with,
 ]
+
+claim never uses io.save_with except [checker.save_whole]
 
 // Builds the binary image that a fan controller runs, or shows what's in one.
 data Options { command: Command }
@@ -157,12 +161,17 @@ spec fn has_found_bad_curves(source: cli.File) -> Bool {
   }) or any io.read_text(path, _) failed e { path == source.path() and e.reason is :too_large }
 }
 
+// The null device would drop the image, so nothing is written to it.
+spec fn has_delivered_image() -> Bool {
+  checker.save_whole returned _ or io.real_path returned "/dev/null"
+}
+
 fn compile_file(source: cli.File, out: cli.File) fails Failure {
-  claim succeeds == (io.save returned _)
-  claim io.save.calls.size <= 1
+  claim succeeds == has_delivered_image()
+  claim checker.save_whole.calls.size <= 1
 
   // A build that fails gives no warning, and reports no sensor as held.
-  claim before Log.line(_) { io.save returned _ }
+  claim before Log.line(_) { has_delivered_image() }
 
   // Curves that can be parsed are never refused, unless their file is too large.
   claim if fails :refused(_) { has_found_bad_curves(source) }
@@ -194,12 +203,15 @@ fn compile_file(source: cli.File, out: cli.File) fails Failure {
 }
 
 fn write_image(source: cli.File, out: cli.File, checked: Checked<List<u8>>) {
+  destination = output.destination(out.path())
+  if destination == :null_device { return }
+
   // Curves can start as an image does, with a sensor named FAN1.
   if io.is_same_file(source.path(), out.path()) {
     fail Failure.cannot_start("{out.text()}: the image would replace its own curves")
   }
 
-  if io.stat(out.path())?.kind == :file and not output.is_empty_or_image(out.path()) {
+  if destination == :file and not output.is_empty_or_image(out.path()) {
     fail Failure.cannot_start(
       "{out.text()}: it isn't a fan controller image, so it wasn't replaced"
     )
@@ -308,7 +320,7 @@ fn main() -> u8 {
   claim if result == 0 {
     cli.read failed _ or any cli.read<Options>(_, _, _, _, _) returned options {
       match options.command {
-        :compile(_, _) => io.save returned _
+        :compile(_, _) => has_delivered_image()
         :decode(file, decode) => has_listed_safe_image(file, decode)
       }
     }
@@ -328,10 +340,10 @@ fn main() -> u8 {
       or io.is_same_file returned true
       or output.is_empty_or_image returned false
     3 => io.is_same_file failed _
-      or io.stat failed _
+      or output.destination failed _
       or io.open failed _
       or io.File.read_at failed _
-      or io.save failed _
+      or io.save_with failed _
       or io.write_stdout failed _
     141 => any io.write_stdout(_) failed e { e.reason is :closed }
     else => false
