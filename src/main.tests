@@ -157,6 +157,28 @@ test "decode prints the segments that were compiled" with scenarios {
   })
 }
 
+test "a sensor named fan or temperature is quoted in the heading of --duties alone" with scenarios {
+  segments = """
+    sensor       from   to  base    Q8.8  slope  reaches
+    fan             0  255    10  0x0000  0.000       10
+    cpu             0  255   200  0x0000  0.000      200
+    temperature     0  255     5  0x0000  0.000        5
+    Fan             0  255     7  0x0000  0.000        7
+
+    """
+  var duties = `temperature  "fan"  cpu  "temperature"  Fan  fan` + "\n"
+  for degrees in 0..256 {
+    duties.add("{degrees}".pad_start(11) + "     10  200              5    7  200\n")
+  }
+
+  with_tool(() => {
+    write_file("c.txt", "fan: 0=10\ncpu: 0=200\ntemperature: 0=5\nFan: 0=7\n")
+    expect run_command("compile c.txt -o f.bin") == CommandResult {}
+    expect run_command("decode f.bin --duties") == CommandResult { stdout: duties }
+    expect run_command("decode f.bin") == CommandResult { stdout: segments }
+  })
+}
+
 test "decode refuses what isn't a whole image" with scenarios {
   with_tool(() => {
     write_file("short.bin", image.encode([table_of([(0, 9, 0)])])[..15])
