@@ -116,3 +116,19 @@ test "any name can be read back from either listing" (drawn: Name) {
   heading = list_duties(tables).lines()[0].trim_prefix("temperature").trim_suffix("fan")
   expect read_back(row) == name and read_back(heading) == name
 }
+
+fn headings_for(names: [Name]) -> List<Text> {
+  listing = list_duties(names.map(name => Table { ..table_of([(0, 0, 0)]), name }))
+  cells = listing.lines()[0].split_text("  ").list()
+  cells.filter(cell => not cell.is_blank()).map(cell => "{cell.trim()}")
+}
+
+// Each round adds a sensor that's named after each heading so far, whatever those are.
+test "no two columns share a heading, even if sensors are named after them" (first: Char) {
+  var names: List<Name> = ["{first}"]
+  for _ in 0..3 {
+    headings = headings_for(names)
+    expect headings.size == names.size + 2 and Set.of(headings).size == headings.size
+    for heading in headings { names.push_unique(heading) }
+  }
+}
