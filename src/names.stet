@@ -26,10 +26,12 @@ pub fn first_fault(name: Str) -> Fault? {
   none
 }
 
-// Text that could pass for something else is put in quotes, with its hidden characters spelled out.
+// Text with hidden characters or odd spaces is put in quotes, with what's hidden spelled out.
 pub fn shown(text: Str) -> Text {
-  if is_plain(text) { return text }
+  if is_plain(text) { text } else { in_quotes(text) }
+}
 
+pub fn in_quotes(text: Str) -> Text {
   var quoted = "\""
   for char in text.chars {
     if is_hidden(char) or char is '"' | '\\' {

@@ -28,7 +28,7 @@ pub fn list_duties(tables: [Table]) -> Text {
   require tables.size > 0
 
   var heading: List<Text> = ["temperature"]
-  for table in tables { heading.push(names.shown(table.name)) }
+  for table in tables { heading.push(heading_for(table.name)) }
   heading.push("fan")
 
   var rows: List<List<Text>> = [heading]
@@ -41,4 +41,9 @@ pub fn list_duties(tables: [Table]) -> Text {
   }
 
   unicode.format_table(rows, List.filled(heading.size, unicode.Align.right))
+}
+
+// A sensor's column mustn't pass for the first or the last.
+fn heading_for(name: Str) -> Text {
+  if name is "temperature" | "fan" { names.in_quotes(name) } else { names.shown(name) }
 }
