@@ -304,3 +304,14 @@ test "the minimum doesn't count as a sensor" {
 test "points mustn't fall, even below the minimum" {
   expect mistake_in("minimum = 51\ncpu: 30=40 50=39") == "2: the duty falls from 30=40 to 50=39"
 }
+
+test "a message gives the first 40 characters of a longer point" {
+  expect mistake_in("cpu: 10=50 20={"0".repeat(100)}5")
+    == "1: the duty falls from 10=50 to 20=0000000000000000000000000000000000000..."
+  expect mistake_in("cpu: {"\u{1}".repeat(100)}")
+    == "1: {point_rule}, but found \"{`\u{1}`.repeat(40)}\"..."
+}
+
+test "a message gives the first 40 characters of a longer minimum" {
+  expect mistake_in("minimum = {"9".repeat(100)}").ends_with("but found {"9".repeat(40)}...")
+}

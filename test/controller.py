@@ -290,6 +290,11 @@ for byte in b"\0", b"\xff":
         except BrokenPipeError:
             assert (build.stderr.read(), build.wait()) == (too_large, 1)
 
+# A mistake may fill the whole file, and its message is still short.
+for start, filler, end in (b"cpu: ", b"\1", b""), (b"cpu: 1=9 2=", b"0", b"8"), (b"minimum = ", b"9", b""):
+    result = subprocess.run(command, input=start.ljust(4_194_304 - len(end), filler) + end, stderr=subprocess.PIPE)
+    assert result.returncode == 1 and len(result.stderr) < 400 and result.stderr.endswith(b"...\n")
+
 # A pipe doesn't say its size, but the limit is just as exact. Blank lines make the most work.
 largest = b"cpu: 0=99".rjust(4_194_304, b"\n")
 result = subprocess.run(command, input=largest + b"\n", stderr=subprocess.PIPE)
