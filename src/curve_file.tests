@@ -315,3 +315,39 @@ test "a message gives the first 40 characters of a longer point" {
 test "a message gives the first 40 characters of a longer minimum" {
   expect mistake_in("minimum = {"9".repeat(100)}").ends_with("but found {"9".repeat(40)}...")
 }
+
+test "no message repeats more than 40 characters of a run, wherever that is" (drawn: Char) {
+  text = each(
+    "minimum = 20% # a\ncpu: 1=2 3=4\n",
+    "cpu: 1=2 3=1",
+    "cpu: 1=2 1=3",
+    "cpu: 1=2% 3=4",
+    "minimum: 51",
+    "minimum = 256",
+  )
+  for filler in ["{drawn}", "0", "\u{1}", "é"] {
+    for at in 0..=text.size {
+      message = mistake_in("{text[..at]}{filler.repeat(1000)}{text[at..]}")
+      expect message.size < 600 and not message.replace("...", "").contains(filler.repeat(41))
+    }
+  }
+}
+
+test "each quoted point or minimum is whole up to 40 characters, and cut after that" {
+  size = each(39, 40, 41, 42)
+  more = if size > 40 { "..." } else { "" }
+
+  // Characters count, and not their bytes.
+  char = each("9", "é", "風")
+  word = char.repeat(size)
+  expect mistake_in(each("cpu: {word}", "minimum = {word}"))
+    .ends_with("but found {char.repeat(min(size, 40))}{more}")
+
+  first = "1={"9".pad_start(size - 2, '0')}"
+  for (temperature, duty) in [(2, "8"), (1, "9"), (2, "9%")] {
+    second = "{temperature}={duty.pad_start(size - 2, '0')}"
+    words = mistake_in("cpu: {first} {second}").words().map(each => "{each}")
+    expect words.has("{first.first_bytes(40)}{more}")
+      and words.has("{second.first_bytes(40)}{more}")
+  }
+}
