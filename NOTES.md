@@ -42,6 +42,9 @@
 - A message about points that fall, are out of order or mix the two forms gives each duty as it was
   written, with any leading zeros. A point that mixes the forms is reported for that, even if it
   also falls or is out of order.
+- The 40 characters that a message quotes are Unicode code points, counted before hidden ones are
+  spelled out, and the `...` goes after any closing quote. In a point that falls, is out of order or
+  mixes the forms, the temperature's leading zeros are neither shown nor counted.
 - A warning of a forgotten `%` gives the line's highest duty, without any leading zeros. A
   percentage of 0% is enough to turn the warnings on.
 - A sensor's name is what comes before the colon, without the ASCII spaces around it. Two sensors

@@ -12,6 +12,8 @@ import ./names { Fault, first_fault, shown }
 // In bytes, comments included.
 pub const max_size = 4 * 1024 * 1024
 
+const max_quoted_chars = 40
+
 // Any line may start with one, if files from a Windows editor were joined.
 const byte_order_mark = "\u{feff}"
 
@@ -66,13 +68,14 @@ pub fn Problem.message(self) -> Text {
     :too_many_sensors => "an image holds at most {max_sensors} sensors"
     :no_points => "a curve needs at least one point"
     :bad_point(word) => "expected temperature=duty, both whole numbers from 0 to 255, or with a duty from 0% to 100%, "
-      + "but found {shown(word)}"
-    :mixed(before, after) =>
-      "a sensor's points have to be all percentages or all steps, but {after} comes after {before}"
-    :out_of_order(before, after) => "temperatures have to rise, but {after} comes after {before}"
-    :falling(before, after) => "the duty falls from {before} to {after}"
+      + "but found {excerpt(word)}"
+    :mixed(before, after) => "a sensor's points have to be all percentages or all steps, "
+      + "but {excerpt(after)} comes after {excerpt(before)}"
+    :out_of_order(before, after) =>
+      "temperatures have to rise, but {excerpt(after)} comes after {excerpt(before)}"
+    :falling(before, after) => "the duty falls from {excerpt(before)} to {excerpt(after)}"
     :bad_minimum(number) => {
-      found = if number.is_empty() { "nothing" } else { shown(number) }
+      found = if number.is_empty() { "nothing" } else { excerpt(number) }
       "expected a duty from 0 to 255 or from 0% to 100%, as in minimum = 51 or minimum = 20%, "
         + "but found {found}"
     }
@@ -80,6 +83,12 @@ pub fn Problem.message(self) -> Text {
     :minimum_with_colon =>
       "expected the fan's minimum, as in minimum = 51, or a sensor's points, as in 30=40 80=255"
   }
+}
+
+// A point or a minimum may be as long as the whole file.
+fn excerpt(text: Str) -> Text {
+  start = text.first_chars(max_quoted_chars)
+  if start.size == text.size { shown(text) } else { "{shown(start)}..." }
 }
 
 // A Point doesn't say how its duty was written, so that's taken from its word.
