@@ -52,8 +52,10 @@
 - A refused name's message gives the first character at fault, by its code if it isn't visible
   ASCII, and what a name may hold, even if the name is also too long. If that character is the
   name's first, it also says that a comment starts with `#`.
-- In a listing or a message, a name that could pass for another is put in quotes, with each hidden
-  character, quote and backslash written as its code: `"cpu\u{200b}"`.
+- In a listing or a message, a name is put in quotes if it has an unprintable or default-ignorable
+  character, a space at either end or two in a row, or if it starts with a quote. Each such
+  character, quote and backslash is then written as its code: `"cpu\u{200b}"`. Names that only look
+  alike, as with Cyrillic letters, the blank U+2800 or the two spellings of `café`, aren't quoted.
 - A byte-order mark at the start of any line is ignored.
 - A comment that goes on after a lone CR, any other Unicode line break or a byte-order mark is
   refused, since it could hide a sensor's line.
