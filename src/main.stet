@@ -162,16 +162,17 @@ spec fn has_found_bad_curves(source: cli.File) -> Bool {
 }
 
 // The null device would drop the image, so nothing is written to it.
-spec fn has_delivered_image() -> Bool {
-  checker.save_whole returned _ or io.real_path returned "/dev/null"
+spec fn has_delivered_image(out: cli.File) -> Bool {
+  checker.save_whole returned _
+    or any io.real_path(path) returned real_path { path == out.path() and real_path == "/dev/null" }
 }
 
 fn compile_file(source: cli.File, out: cli.File) fails Failure {
-  claim succeeds == has_delivered_image()
+  claim succeeds == has_delivered_image(out)
   claim checker.save_whole.calls.size <= 1
 
   // A build that fails gives no warning, and reports no sensor as held.
-  claim before Log.line(_) { has_delivered_image() }
+  claim before Log.line(_) { has_delivered_image(out) }
 
   // Curves that can be parsed are never refused, unless their file is too large.
   claim if fails :refused(_) { has_found_bad_curves(source) }
@@ -320,7 +321,7 @@ fn main() -> u8 {
   claim if result == 0 {
     cli.read failed _ or any cli.read<Options>(_, _, _, _, _) returned options {
       match options.command {
-        :compile(_, _) => has_delivered_image()
+        :compile(_, compile) => has_delivered_image(compile.out)
         :decode(file, decode) => has_listed_safe_image(file, decode)
       }
     }
