@@ -9,6 +9,8 @@ pub fn table_of(segments: [(u8, u8, u16)]) -> Table {
   }
 }
 
+pub fn level_table(name: Name, duty: u8) -> Table { Table { ..table_of([(0, duty, 0)]), name } }
+
 pub fn curve_of(points: [(u8, u8)]) -> Curve {
   Curve { name: "cpu", points: points.map(((temperature, steps)) => point_of(temperature, steps)) }
 }
