@@ -1,5 +1,6 @@
 // What the real main's `decode` refuses, and which fault it reports. For --minimum, see
 // minimum.tests.
+import codec
 import server/scenarios { CommandResult, run_command, write_file }
 import ./controller { Table }
 import ./helpers { level_table, table_of }
@@ -14,6 +15,16 @@ test "decode refuses what isn't a whole image" with scenarios {
       == failure(1, "short.bin: its checksum is wrong, so it's damaged or cut short")
     expect run_command("decode case.txt") == failure(1, "case.txt: it isn't a fan controller image")
     expect run_command("decode none") == failure(2, "\"none\": no such file or folder")
+  })
+}
+
+test "decode lists no duties of an image with one bit flipped" with scenarios {
+  // This is the image for a base of 21, with 20 in its place.
+  bytes = codec.from_hex("46414e31010363707502000014000014780000570c0775") else panic("it's hex")
+  with_tool(() => {
+    write_file("bad.bin", bytes)
+    expect run_command("decode bad.bin --duties")
+      == failure(1, "bad.bin: its checksum is wrong, so it's damaged or cut short")
   })
 }
 

@@ -49,6 +49,30 @@ test "decode prints the segments that were compiled" with scenarios {
   })
 }
 
+test "a file from a Windows editor is built over an empty file, and listed" with scenarios {
+  text = "\u{feff}# from a Windows editor\r\nslow: 0=0% 225=4%\r\n"
+    + "cpu:\t20=35% 50=35% 80=100%\r\nbay: 0=9\r\n"
+  listing = """
+    sensor  from   to  base    Q8.8  slope  reaches
+    slow       0  223     0  0x000c  0.047       10
+    slow     224  224    10  0x0000  0.000       10
+    slow     225  255    10  0x0000  0.000       10
+    cpu        0   19    89  0x0000  0.000       89
+    cpu       20   49    89  0x0002  0.008       89
+    cpu       50   79    89  0x0589  5.535      250
+    cpu       80  255   255  0x0000  0.000      255
+    bay        0  255     9  0x0000  0.000        9
+
+    """
+  with_tool(() => {
+    write_file("c.txt", text)
+    write_file("f.bin", "")
+    expect run_command("compile c.txt -o f.bin")
+      == CommandResult { stderr: "fanimage: c.txt:4: this line has no %, so 9 means 9 of 255\n" }
+    expect run_command("decode f.bin") == CommandResult { stdout: listing }
+  })
+}
+
 test "curves that are refused leave the old image alone" with scenarios {
   with_tool(() => {
     write_file("fan.bin", "old")
@@ -58,6 +82,15 @@ test "curves that are refused leave the old image alone" with scenarios {
       == failure(1, "bad.txt:2: the duty falls from 30=40 to 50=39")
     expect run_command("compile empty.txt -o fan.bin") == failure(1, "empty.txt: it has no curves")
     expect read_file("fan.bin") == "old"
+  })
+}
+
+test "a comment that may hide a sensor is reported, and nothing is written" with scenarios {
+  problem = "a comment runs past a carriage return, but lines have to end with LF or CR LF"
+  with_tool(() => {
+    write_file("c.txt", "cpu: 30=40 80=255\ngpu: 40=60 # loud\rdrive: 35=0 55=161\n")
+    expect run_command("compile c.txt -o f.bin") == failure(1, "c.txt:2: {problem}")
+    expect read_file_bytes("f.bin") is none
   })
 }
 

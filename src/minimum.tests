@@ -1,6 +1,7 @@
 // A fan's minimum in the real main: first in a curves file, and then after --minimum.
 import server/scenarios { CommandResult, read_file_bytes, run_command, write_file }
-import ./helpers { level_table }
+import ./controller { Table }
+import ./helpers { level_table, table_of }
 import ./image
 import ./main { case_curves, failure, with_tool }
 
@@ -127,6 +128,24 @@ test "decode --minimum finds a stall, even where another sensor asks for more" w
   })
 }
 
+test "decode --minimum reports a duty past 255 instead of an earlier stall" with scenarios {
+  cpu = table_of([(0, 28, 0), (20, 120, 0)])
+  gpu = Table { ..table_of([(0, 100, 256)]), name: "gpu " }
+  listing = """
+    sensor  from   to  base    Q8.8  slope  reaches
+    cpu        0   19    28  0x0000  0.000       28
+    cpu       20  255   120  0x0000  0.000      120
+    "gpu "     0  255   100  0x0100  1.000      355
+
+    """
+  expected = failure(1, `other.bin: the duty of "gpu " goes past 255 at temperature 156`)
+  with_tool(() => {
+    write_file("other.bin", image.encode([cpu, gpu]))
+    expect run_command("decode other.bin --minimum 100%")
+      == CommandResult { ..expected, stdout: listing }
+  })
+}
+
 test "--minimum takes a duty that's written as in a point, and only for decode" with scenarios {
   with_tool(() => {
     write_file("a.bin", image.encode([level_table("cpu", 51)]))
@@ -156,6 +175,15 @@ test "--minimum takes a percentage, which counts as the step above" with scenari
       expect outcome.exit_code == 2 and outcome.stdout == ""
       expect outcome.stderr.contains("from 0 to 255, or a percentage from 0% to 100%")
     }
+  })
+}
+
+test "a --minimum above 100% is a wrong command line, even for a good image" with scenarios {
+  misfit = "has to be a whole number from 0 to 255, or a percentage from 0% to 100%"
+  with_tool(() => {
+    write_file("good.bin", image.encode([table_of([(0, 21, 0), (20, 120, 0)])]))
+    expect run_command("decode good.bin --minimum 101%")
+      == failure(2, "--minimum {misfit} (see --help)")
   })
 }
 

@@ -36,11 +36,13 @@ test "the image can't replace its curves" with scenarios {
 }
 
 test "curves that start like an image aren't replaced by their own" with scenarios {
+  text = each("FAN1: 0=9", "FAN1: 30=40 80=255\n")
+  out = each("c.txt", "./c.txt")
   with_tool(() => {
-    write_file("c.txt", "FAN1: 0=9")
-    expect run_command("compile c.txt -o c.txt")
-      == failure(2, "c.txt: the image would replace its own curves")
-    expect read_file("c.txt") == "FAN1: 0=9"
+    write_file("c.txt", text)
+    expect run_command("compile c.txt -o {out}")
+      == failure(2, "{out}: the image would replace its own curves")
+    expect read_file("c.txt") == text
   })
 }
 

@@ -95,12 +95,13 @@ test "a line that may have forgotten its % is warned of, before any held sensor"
 
 test "a build that fails gives no warning" with scenarios {
   with_tool(() => {
-    write_file("c.txt", "gpu: 0=9%\ncpu: 0=9\n")
+    write_file("c.txt", each("gpu: 0=9%\ncpu: 0=9\n", "minimum = 20%\ncpu: 30=20 85=100\n"))
     write_file("bad.txt", "gpu: 0=9%\ncpu: 0=9\ndrive:\n")
     expect run_command("compile c.txt -o none/f.bin")
       == failure(3, "\"none/f.bin\": no such file or folder")
     expect run_command("compile bad.txt -o f.bin")
       == failure(1, "bad.txt:3: a curve needs at least one point")
+    expect read_file_bytes("none/f.bin") is none and read_file_bytes("f.bin") is none
   })
 }
 
