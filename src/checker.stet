@@ -1,12 +1,11 @@
 // The checks that stand between the compiler and the disk.
-import io
 import ./controller { Table }
 import ./curves { Curve }
 import ./guarantees { are_safe, are_sound, follows, is_safe, meets_points, never_stalls }
 import ./image
 import ./names { shown }
 
-// Only `approve` makes one, and `save` takes nothing else.
+// Only `approve` makes one, and `output.write_image` takes nothing else.
 pub sealed Checked
 
 pub type Rejection =
@@ -137,21 +136,7 @@ fn check_exactly(table: Table, temperature: u8, expected: u8) fails Rejection {
   }
 }
 
-pub fn save(path: Path, checked: Checked<List<u8>>) fails io.Error {
-  save_whole(path, reveal checked)
-}
-
-// `io.save` would write straight to a path in /dev or /sys, which `io.save_with` refuses.
-fn save_whole(path: Path, bytes: [u8]) fails io.Error {
-  claim succeeds == (io.save_with returned _)
-  claim io.save_with.calls.size == 1
-  claim before io.save_with(saved, _, _) { saved == path }
-
-  io.save_with(path, add => add(bytes))
-}
-
-// A claim can't open the seal itself, so the one on `approve` looks through this.
-fn contents(checked: Checked<List<u8>>) -> [u8] { reveal checked }
+pub fn contents(checked: Checked<List<u8>>) -> [u8] { reveal checked }
 
 pub spec fn decodes_to(bytes: [u8], tables: [Table]) -> Bool {
   image.decode(bytes) returns decoded and decoded == tables

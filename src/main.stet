@@ -3,6 +3,7 @@ must be proved
 must not panic
 
 import cli
+import file_changes
 import io
 import system
 import ./checker { Checked }
@@ -15,62 +16,31 @@ import ./names
 import ./output
 import ./review
 
-// Only `compile` saves, where the user asked it to, and the image is for the file that they named.
-claim before checker.save_whole(path, bytes) {
+// Only `compile` saves, and only where the user asked it to. `output.write_image` decides whether
+// an image may go there.
+claim before output.write_image(source, out, _) {
   any cli.read<Options>(_, _, _, _, _) returned options {
-    options.command is :compile(source, compile)
-      and path == compile.out.path()
-      and is_image_for_file(bytes, source)
+    options.command is :compile(curves, compile)
+      and source == curves.path()
+      and out == compile.out.path()
   }
 }
 
-// Every name in what's saved keeps to the rule for curves files.
-claim before checker.save_whole(_, bytes) {
-  image.decode(bytes) returns tables and every table in tables { names.is_allowed(table.name) }
+// The bytes that the library saves are the very ones that were checked, and they're the image for
+// the file that the user named.
+claim before file_changes.Writer.add(_, bytes) {
+  (any checker.approve(_, _, _, approved) returned _ { approved == bytes })
+    and any cli.read<Options>(_, _, _, _, _) returned options {
+      options.command is :compile(source, _) and is_image_for_file(bytes, source)
+    }
 }
-
-// What's saved is an image that `decode` accepts, with no minimum or with that of its curves.
-claim before checker.save_whole(_, bytes) {
-  is_safe_image(bytes, 0) and bytes.size <= image.max_size
-}
-
-claim before checker.save_whole(_, bytes) {
-  every io.read_text(_, _) returned text {
-    curve_file.parse(text) returns file and is_safe_image(bytes, file.minimum)
-  }
-}
-
-// The checks ran on these very bytes.
-claim before checker.save_whole(_, bytes) {
-  any checker.approve(_, _, _, approved) returned _ { approved == bytes }
-}
-
-// The image never replaces its own curves.
-claim before checker.save_whole(path, _) {
-  every io.read_text(source, _) returned _ { io.is_same_file(source, path) returned false }
-}
-
-// Nor does it go to anything that's already there, but a file that's empty or starts as it does.
-claim before checker.save_whole(path, _) { has_nothing_to_lose(path) }
-
-// What's saved survives a power cut.
-claim before io.save_with(_, durable, _) { durable }
 
 // No input is read without a limit, so an endless one can't use up the memory.
 claim before io.read(_, max_bytes) { max_bytes <= 4_194_304 }
 claim before io.read_text(_, max_bytes) { max_bytes <= 4_194_304 }
 
-claim never uses files except [
-  io.read,
-  io.read_text,
-  io.is_same_file,
-  output.destination,
-  io.open,
-  io.File.read_at,
-  io.save_with,
-]
-
-claim never uses io.save_with except [checker.save_whole]
+// There's no other way to a file.
+claim never uses files except [io.read, io.read_text, output.write_image]
 
 // Builds the binary image that a fan controller runs, or shows what's in one.
 data Options { command: Command }
@@ -108,29 +78,20 @@ Decode is cli.Cli { minimum as "--minimum DUTY" }
 // A Text is the message for the user.
 type Failure = refused(Text) | cannot_start(Text) | write_failed(Text) | pipe_closed
 
-// Whether the bytes decode to the tables that were compiled from the very text that the file gave,
-// and those are sound.
+// Whether the bytes decode to the tables that were compiled from the very text that the file gave.
+// Those have to be sound, keep to the rule for names, and pass `decode` with the file's minimum,
+// and so with none.
 spec fn is_image_for_file(bytes: [u8], source: cli.File) -> Bool {
-  any io.read_text(path, _) returned text {
+  bytes.size <= image.max_size and any io.read_text(path, _) returned text {
     path == source.path()
       and curve_file.parse(text) returns file
       and image.decode(bytes) returns tables
       and are_sound(tables, file.curves, file.minimum)
+      and are_safe(tables, file.minimum)
+      and (every table in tables { names.is_allowed(table.name) })
       and every sensor, curve in file.curves {
         tables[sensor] == compiler.compile(curve, file.minimum)
       }
-  }
-}
-
-// Whether nothing is at the path, or a file whose reads have shown that it's empty or an image.
-spec fn has_nothing_to_lose(path: Path) -> Bool {
-  any io.stat(seen) returned stat {
-    seen == path and match stat {
-      none => true
-      some(found) => found.kind == :file and every contents: List<u8> {
-        if io.holds(path.display(), contents) { contents.size == 0 or contents.starts_with("FAN1") }
-      }
-    }
   }
 }
 
@@ -161,18 +122,12 @@ spec fn has_found_bad_curves(source: cli.File) -> Bool {
   }) or any io.read_text(path, _) failed e { path == source.path() and e.reason is :too_large }
 }
 
-// The null device would drop the image, so nothing is written to it.
-spec fn has_delivered_image(out: cli.File) -> Bool {
-  checker.save_whole returned _
-    or any io.real_path(path) returned real_path { path == out.path() and real_path == "/dev/null" }
-}
-
 fn compile_file(source: cli.File, out: cli.File) fails Failure {
-  claim succeeds == has_delivered_image(out)
-  claim checker.save_whole.calls.size <= 1
+  claim succeeds == output.has_delivered_image(out.path())
+  claim io.read_text.calls.size <= 1 and file_changes.save_by_writer.calls.size <= 1
 
   // A build that fails gives no warning, and reports no sensor as held.
-  claim before Log.line(_) { has_delivered_image(out) }
+  claim before Log.line(_) { output.has_delivered_image(out.path()) }
 
   // Curves that can be parsed are never refused, unless their file is too large.
   claim if fails :refused(_) { has_found_bad_curves(source) }
@@ -196,29 +151,16 @@ fn compile_file(source: cli.File, out: cli.File) fails Failure {
     fail Failure.refused("the image failed its checks: {rejection.message()}")
   }
 
-  write_image(source, out, checked) catch io.Error(e) { fail Failure.write_failed("{e}") }
+  output.write_image(source.path(), out.path(), checked) catch failure {
+    fail match failure {
+      output.Refusal(refusal) => Failure.cannot_start("{out.text()}: {refusal.message}")
+      io.Error(e) => Failure.write_failed("{e}")
+    }
+  }
 
   // The image is saved by now, so it isn't a failure if these lines are lost.
   report_suspect_lines(source, file)
   report_held(file)
-}
-
-fn write_image(source: cli.File, out: cli.File, checked: Checked<List<u8>>) {
-  destination = output.destination(out.path())
-  if destination == :null_device { return }
-
-  // Curves can start as an image does, with a sensor named FAN1.
-  if io.is_same_file(source.path(), out.path()) {
-    fail Failure.cannot_start("{out.text()}: the image would replace its own curves")
-  }
-
-  if destination == :file and not output.is_empty_or_image(out.path()) {
-    fail Failure.cannot_start(
-      "{out.text()}: it isn't a fan controller image, so it wasn't replaced"
-    )
-  }
-
-  checker.save(out.path(), checked)
 }
 
 fn report_suspect_lines(source: cli.File, file: CurveFile) {
@@ -321,7 +263,7 @@ fn main() -> u8 {
   claim if result == 0 {
     cli.read failed _ or any cli.read<Options>(_, _, _, _, _) returned options {
       match options.command {
-        :compile(_, compile) => has_delivered_image(compile.out)
+        :compile(_, compile) => output.has_delivered_image(compile.out.path())
         :decode(file, decode) => has_listed_safe_image(file, decode)
       }
     }
@@ -341,10 +283,10 @@ fn main() -> u8 {
       or io.is_same_file returned true
       or output.is_empty_or_image returned false
     3 => io.is_same_file failed _
-      or output.destination failed _
+      or output.occupant_of failed _
       or io.open failed _
       or io.File.read_at failed _
-      or io.save_with failed _
+      or file_changes.save_by_writer failed _
       or io.write_stdout failed _
     141 => any io.write_stdout(_) failed e { e.reason is :closed }
     else => false

@@ -3,6 +3,7 @@ import server/scenarios {
   CommandResult, check_all_or_nothing, check_concurrent, read_file, read_file_bytes, run_command,
   write_file,
 }
+import system { FakeDisk }
 import ./helpers { level_table }
 import ./main { case_curves, failure, with_tool }
 
@@ -73,6 +74,13 @@ test "the null device takes an image, and held sensors are still reported" with 
     expect run_command("compile c.txt -o /dev/null")
       == CommandResult { stderr: "fanimage: cpu is held at 51 for temperatures 0 to 255\n" }
   })
+}
+
+test "the null device's name is still taken for it on a machine that has none"
+    with Fs, Disk, FileInfo, FileControl = FakeDisk.new() {
+  Fs.stat_path.answer_next(:failed(:missing))
+  expect occupant_of("/dev/null") == :null_device
+  expect Fs.stat_path.calls.size == 1
 }
 
 test "whatever fails, the image is the old one or the new one" with scenarios {
