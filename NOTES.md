@@ -1,5 +1,10 @@
 # Notes
 
+## Open questions
+- Should `-o` also refuse a name in /dev that's spelled another way, as in `/dev/shm/../fan.bin` or
+  through a link to the folder? Today a user who may write to /dev gets an ordinary file there, with
+  exit code 0.
+
 ## Rules that must always hold
 The first four hold for every image that `compile` writes, whatever each sensor reads from 0 to 255.
 
@@ -52,8 +57,8 @@ The first four hold for every image that `compile` writes, whatever each sensor 
 
 ### The command line
 - If `--minimum` or `--out` is given twice, the last one counts.
-- Nothing in /proc or /sys counts as an ordinary file, and no file is made in /dev, except in
-  /dev/shm.
+- Nothing in /proc or /sys counts as an ordinary file, and no file is made for a path that starts
+  with /dev, except in /dev/shm.
 
 ### Which fault is reported
 - `compile` reports only the first of these:
