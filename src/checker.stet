@@ -1,6 +1,6 @@
 // The checks that stand between the compiler and the disk.
 import ./controller { Table }
-import ./curves { Curve }
+import ./curves { Curve, steps_in_twentieths }
 import ./guarantees { are_safe, are_sound, follows, is_safe, meets_points, never_stalls }
 import ./image
 import ./names { shown }
@@ -124,7 +124,7 @@ fn check_points(table: Table, curve: Curve, minimum: u8) fails Rejection {
   claim succeeds == meets_points(table, curve, minimum)
 
   for point in curve.points {
-    if point.twentieths == 0 or point.twentieths >= 20 * Int(minimum) {
+    if point.twentieths == 0 or point.twentieths >= steps_in_twentieths(minimum) {
       check_exactly(table, point.temperature, point.duty().nearest_step())
     }
   }

@@ -2,6 +2,7 @@
 import ./controller { Segment, Table, covers_every_temperature }
 import ./curves {
   Curve, ExactDuty, Point, Span, curve_never_falls, is_held, is_nearest, is_on_line,
+  steps_in_twentieths, twentieths_per_step,
 }
 import ./guarantees { is_accurate, is_at_least, is_sound, is_stalling }
 
@@ -119,7 +120,7 @@ fn points_from(curve: Curve, temperature: u8) -> List<Point> {
 
   next = curve.points.find_where(point => point.temperature > temperature) else curve.points.size
   step = curve.duty_at(temperature).nearest_step()
-  [Point { temperature, twentieths: 20 * Int(step) }] + curve.points[next..]
+  [Point { temperature, twentieths: steps_in_twentieths(step) }] + curve.points[next..]
 }
 
 // Each point starts a segment, so a slope's rounding error never carries past the next point.
@@ -147,9 +148,10 @@ fn slope_toward(start: u8, base: u8, to: Point) -> u16 {
   require start < to.temperature
 
   // A base that was rounded up may be above the next point already.
-  rise = max(to.twentieths - 20 * Int(base), 0)
+  rise = max(to.twentieths - steps_in_twentieths(base), 0)
   run = Int(to.temperature - start)
-  u16((256 * rise + 10 * run) / (20 * run))
+  divisor = twentieths_per_step * run
+  u16((256 * rise + divisor / 2) / divisor)
 }
 
 // A segment that aims above the next one's base may pass it, and then the duty would fall. A lower

@@ -5,7 +5,9 @@
 //   cpu: 30=40 50=90 80=255  # temperature=duty
 //   drive: 35=0% 55=60%
 import ./controller { Name }
-import ./curves { Curve, Point, Twentieths }
+import ./curves {
+  Curve, Point, Twentieths, steps_in_twentieths, twentieths_per_percent, twentieths_per_step,
+}
 import ./image { max_sensors }
 import ./names { Fault, first_fault, shown }
 
@@ -136,7 +138,7 @@ pub fn parse(text: Str) -> CurveFile fails Mistake {
       duty = parse_minimum(number.trim())
         else fail Mistake { line_number, problem: :bad_minimum(number.trim()) }
       minimum = duty
-      duty_lines.push(duty_line(line_number, content, 20 * Int(duty)))
+      duty_lines.push(duty_line(line_number, content, steps_in_twentieths(duty)))
       continue
     }
 
@@ -163,7 +165,7 @@ fn duty_line(line_number: Int, content: Str, highest: Twentieths) -> DutyLine {
 // The lines in steps that could have meant percent, if any other line does. 0 is the same in both.
 fn may_lack_percent(lines: [DutyLine]) -> List<DutyLine> {
   if not lines.any(line => line.is_in_percent) { return [] }
-  lines.filter(line => not line.is_in_percent and 0 < line.highest <= 20 * 100)
+  lines.filter(line => not line.is_in_percent and 0 < line.highest <= steps_in_twentieths(100))
 }
 
 // One that has only blanks after it hides nothing.
@@ -233,13 +235,13 @@ pub fn parse_minimum(text: Str) -> u8? {
   claim every minimum: u8 { (result == minimum) == rounds_up_to(text, minimum) }
 
   twentieths = try parse_duty(text)
-  u8(twentieths.ceil_div(20))
+  u8(twentieths.ceil_div(twentieths_per_step))
 }
 
 fn parse_duty(text: Str) -> Twentieths? {
   match text.strip_suffix("%") {
-    some(percent) => Twentieths.of(51 * Int(try parse_byte(percent)))
-    none => 20 * Int(try parse_byte(text))
+    some(percent) => Twentieths.of(twentieths_per_percent * Int(try parse_byte(percent)))
+    none => steps_in_twentieths(try parse_byte(text))
   }
 }
 

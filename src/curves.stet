@@ -5,6 +5,10 @@ import ./names { AllowedName, is_allowed }
 // 255 is 51 twentieths.
 pub type Twentieths = Int where 0 <= it <= 20 * 255
 
+// Claims and spec functions write these numbers out, so that they'd catch a wrong one here.
+pub const twentieths_per_step = 20
+pub const twentieths_per_percent = 51
+
 pub data Point { temperature: u8, twentieths: Twentieths }
 
 pub data Curve { name: AllowedName, points: List<Point> } where points.size > 0, is_in_order(points)
@@ -15,10 +19,12 @@ pub data ExactDuty { numerator: Int, denominator: Int } where denominator > 0
 // Some temperatures in a row, with both ends included.
 pub data Span { first: u8, last: u8 } where first <= last
 
+pub fn steps_in_twentieths(steps: u8) -> Twentieths { twentieths_per_step * Int(steps) }
+
 pub fn Point.duty(self) -> ExactDuty {
   claim result.denominator == 20 and is_duty_of(result, self)
 
-  ExactDuty { numerator: @twentieths, denominator: 20 }
+  ExactDuty { numerator: @twentieths, denominator: twentieths_per_step }
 }
 
 // Halves are rounded up.
@@ -27,7 +33,7 @@ pub spec fn is_nearest(duty: Int, exact: ExactDuty) -> Bool {
 }
 
 pub fn ExactDuty.nearest_step(self) -> u8 {
-  require 0 <= @numerator <= 255 * @denominator, @denominator <= 20 * 255
+  require 0 <= @numerator <= 255 * @denominator, @denominator <= twentieths_per_step * 255
 
   claim is_nearest(result, self)
   claim every duty: u8 {
@@ -92,7 +98,7 @@ pub fn Curve.duty_at(self, temperature: u8) -> ExactDuty {
   rise = to.twentieths - from.twentieths
   ExactDuty {
     numerator: from.twentieths * run + rise * (temperature - from.temperature),
-    denominator: 20 * run,
+    denominator: twentieths_per_step * run,
   }
 }
 

@@ -10,6 +10,7 @@ import ./checker { Checked }
 import ./compiler
 import ./controller { Table }
 import ./curve_file { CurveFile }
+import ./curves { twentieths_per_step }
 import ./guarantees { are_safe, are_sound }
 import ./image
 import ./names
@@ -165,7 +166,7 @@ fn compile_file(source: cli.File, out: cli.File) fails Failure {
 
 fn report_suspect_lines(source: cli.File, file: CurveFile) {
   for line in file.suspect_lines {
-    steps = line.highest / 20
+    steps = line.highest / twentieths_per_step
     place = "{source.text()}:{line.line_number}"
     report("{place}: this line has no %, so {steps} means {steps} of 255")
   }
