@@ -31,10 +31,19 @@ pub table FalseEnd    | mark: Str       | description: Str {
 }
 
 // The minimum is 0 if the file doesn't give one.
-pub data CurveFile { curves: List<Curve>, minimum: u8, suspect_lines: List<DutyLine> = [] }
+pub data CurveFile { curves: List<Curve>, minimum: u8, suspect_lines: List<SuspectLine> = [] }
 
-// A sensor's line or the minimum's.
-pub data DutyLine { line_number: Int, is_in_percent: Bool, highest: Twentieths }
+// A line in steps that may have forgotten its %.
+pub data SuspectLine { line_number: Int, highest_steps: u8 }
+
+type WrittenDuty = steps(u8) | percent(Percent)
+type Percent = Int where 0 <= it <= 100
+
+// Messages quote `duty_text`, which keeps any leading zeros.
+data WrittenPoint { point: Point, duty: WrittenDuty, duty_text: Str }
+
+// A sensor's line or the minimum's. All of a line's duties have the same form as its highest.
+data DutyLine { line_number: Int, highest: WrittenDuty }
 
 pub data Mistake { line_number: Int, problem: Problem }
 
@@ -93,8 +102,7 @@ fn excerpt(text: Str) -> Text {
   if start.size == text.size { shown(text) } else { "{shown(start)}..." }
 }
 
-// A Point doesn't say how its duty was written, so that's taken from its word.
-fn written(point: Point, word: Str) -> Text { "{point.temperature}{word[word.cut('=').0.size..]}" }
+fn WrittenPoint.quoted(self) -> Text { "{@point.temperature}={@duty_text}" }
 
 fn described(char: Char) -> Text {
   if char is '!'..='~' { "'{char}'" } else { "U+{Int(char).hex(4).upper_ascii()}" }
@@ -135,37 +143,39 @@ pub fn parse(text: Str) -> CurveFile fails Mistake {
     if content.cut('=') is (label, some(number)) and label.trim() == "minimum" {
       proof next_minimum_line(lines, index)
       if minimum is not none { fail Mistake { line_number, problem: :repeated_minimum } }
-      duty = parse_minimum(number.trim())
+      duty = parse_duty(number.trim())
         else fail Mistake { line_number, problem: :bad_minimum(number.trim()) }
-      minimum = duty
-      duty_lines.push(duty_line(line_number, content, steps_in_twentieths(duty)))
+      minimum = duty.as_minimum()
+      duty_lines.push(DutyLine { line_number, highest: duty })
       continue
     }
 
     if content.is_blank() { continue }
     proof next_sensor_line(lines, index)
-    curve = parse_curve(content) catch problem { fail Mistake { line_number, problem } }
+    (curve, highest) = parse_curve(content) catch problem { fail Mistake { line_number, problem } }
     if curves.any(earlier => earlier.name == curve.name) {
       fail Mistake { line_number, problem: :repeated_name(curve.name) }
     }
 
     if curves.size == max_sensors { fail Mistake { line_number, problem: :too_many_sensors } }
-    duty_lines.push(duty_line(line_number, content, curve.points[curve.points.size - 1].twentieths))
+    duty_lines.push(DutyLine { line_number, highest })
     curves.push(curve)
   }
 
   CurveFile { curves, minimum: minimum else 0, suspect_lines: may_lack_percent(duty_lines) }
 }
 
-// No name holds a %, so one that's outside the comment belongs to a duty.
-fn duty_line(line_number: Int, content: Str, highest: Twentieths) -> DutyLine {
-  DutyLine { line_number, is_in_percent: content.has('%'), highest }
-}
-
 // The lines in steps that could have meant percent, if any other line does. 0 is the same in both.
-fn may_lack_percent(lines: [DutyLine]) -> List<DutyLine> {
-  if not lines.any(line => line.is_in_percent) { return [] }
-  lines.filter(line => not line.is_in_percent and 0 < line.highest <= steps_in_twentieths(100))
+fn may_lack_percent(lines: [DutyLine]) -> List<SuspectLine> {
+  if not lines.any(line => line.highest is :percent(_)) { return [] }
+  lines.filter_map(line => {
+    :steps(steps) = line.highest else return none
+    if 0 < steps <= 100 {
+      SuspectLine { line_number: line.line_number, highest_steps: steps }
+    } else {
+      none
+    }
+  })
 }
 
 // One that has only blanks after it hides nothing.
@@ -175,75 +185,92 @@ fn false_end_in(comment: Str) -> FalseEnd? {
   )
 }
 
-fn parse_curve(line: Str) -> Curve fails Problem {
-  claim if succeeds { spells_curve(line, result) }
+// Returns the line's highest duty too.
+fn parse_curve(line: Str) -> (Curve, WrittenDuty) fails Problem {
+  claim if succeeds { spells_curve(line, result.0) }
   claim every curve: Curve {
-    if spells_curve(line, curve) { succeeds and result == curve }
+    if spells_curve(line, curve) { succeeds and result.0 == curve }
   }
 
   (label, some(rest)) = line.cut(':') else fail Problem.no_colon
   if first_fault(label.trim()) is some(fault) { fail Problem.bad_name(fault) }
   name = Name.of(label.trim()) else fail Problem.bad_name_size
 
-  var points = List<Point>(), last_word: Str = ""
+  var points = List<Point>(), latest: WrittenPoint? = none
   spec words = rest.word_list()
   for word in rest.words() {
     invariant points.size <= words.size and _rest.remaining() == words[points.size..]
-    invariant every index, point in points { spells_point(words[index], point) }
-    invariant if points.size > 0 { last_word == words[points.size - 1] }
-    invariant every index in 0..points.size {
-      is_percentage(words[index]) == is_percentage(words[0])
+    invariant every index, point in points {
+      spells_point(words[index], point) and is_percentage(words[index]) == is_percentage(words[0])
     }
 
-    point = parse_point(word) else {
+    invariant match latest {
+      some(before) =>
+        points.last() == before.point and (before.duty is :percent(_)) == is_percentage(words[0])
+      none => points.size == 0
+    }
+
+    written = parse_point(word) else {
       if name == "minimum" and not rest.has('=') { fail Problem.minimum_with_colon }
       fail Problem.bad_point(word)
     }
 
-    if points.last() is some(before) {
-      // A forgotten % would leave the fan too slow.
-      if word.ends_with("%") != last_word.ends_with("%") {
-        fail Problem.mixed(written(before, last_word), written(point, word))
-      }
-
-      if point.temperature <= before.temperature {
-        fail Problem.out_of_order(written(before, last_word), written(point, word))
-      }
-
-      if point.twentieths < before.twentieths {
-        fail Problem.falling(written(before, last_word), written(point, word))
-      }
-    }
-
-    points.push(point)
-    last_word = word
+    if latest is some(before) { check_neighbors(before, written) }
+    points.push(written.point)
+    latest = written
   }
 
-  if points.is_empty() { fail Problem.no_points }
-  Curve { name, points }
+  highest = latest else fail Problem.no_points
+  (Curve { name, points }, highest.duty)
 }
 
-fn parse_point(word: Str) -> Point? {
-  claim every point: Point { (result == point) == spells_point(word, point) }
+fn check_neighbors(before: WrittenPoint, after: WrittenPoint) fails Problem {
+  // A forgotten % would leave the fan too slow.
+  if (after.duty is :percent(_)) != (before.duty is :percent(_)) {
+    fail Problem.mixed(before.quoted(), after.quoted())
+  }
 
-  (temperature, duty) = word.cut('=')
-  Point { temperature: try parse_byte(temperature), twentieths: try parse_duty(try duty) }
+  if after.point.temperature <= before.point.temperature {
+    fail Problem.out_of_order(before.quoted(), after.quoted())
+  }
+
+  if after.point.twentieths < before.point.twentieths {
+    fail Problem.falling(before.quoted(), after.quoted())
+  }
 }
 
-// One that lies between two steps counts as the step above, since the fan needs at least that much.
+fn parse_point(word: Str) -> WrittenPoint? {
+  claim every point: Point { (result?.point == point) == spells_point(word, point) }
+  claim if result is some(written) { (written.duty is :percent(_)) == is_percentage(word) }
+
+  (digits, some(duty_text)) = word.cut('=') else return none
+  temperature = try parse_byte(digits)
+  duty = try parse_duty(duty_text)
+  WrittenPoint { point: Point { temperature, twentieths: duty.twentieths() }, duty, duty_text }
+}
+
 pub fn parse_minimum(text: Str) -> u8? {
   claim every minimum: u8 { (result == minimum) == rounds_up_to(text, minimum) }
 
-  twentieths = try parse_duty(text)
-  u8(twentieths.ceil_div(twentieths_per_step))
+  parse_duty(text).map(duty => duty.as_minimum())
 }
 
-fn parse_duty(text: Str) -> Twentieths? {
+fn parse_duty(text: Str) -> WrittenDuty? {
   match text.strip_suffix("%") {
-    some(percent) => Twentieths.of(twentieths_per_percent * Int(try parse_byte(percent)))
-    none => steps_in_twentieths(try parse_byte(text))
+    some(digits) => :percent(try Percent.of(try parse_byte(digits)))
+    none => :steps(try parse_byte(text))
   }
 }
+
+fn WrittenDuty.twentieths(self) -> Twentieths {
+  match self {
+    :steps(steps) => steps_in_twentieths(steps)
+    :percent(percent) => twentieths_per_percent * percent
+  }
+}
+
+// One that lies between two steps counts as the step above, since the fan needs at least that much.
+fn WrittenDuty.as_minimum(self) -> u8 { u8(@twentieths().ceil_div(twentieths_per_step)) }
 
 fn parse_byte(digits: Str) -> u8? { u8.of(try digits.parse_digits(10)) }
 

@@ -10,7 +10,6 @@ import ./checker { Checked }
 import ./compiler
 import ./controller { Table }
 import ./curve_file { CurveFile }
-import ./curves { twentieths_per_step }
 import ./guarantees { are_safe, are_sound }
 import ./image
 import ./names
@@ -166,7 +165,7 @@ fn compile_file(source: cli.File, out: cli.File) fails Failure {
 
 fn report_suspect_lines(source: cli.File, file: CurveFile) {
   for line in file.suspect_lines {
-    steps = line.highest / twentieths_per_step
+    steps = line.highest_steps
     place = "{source.text()}:{line.line_number}"
     report("{place}: this line has no %, so {steps} means {steps} of 255")
   }
