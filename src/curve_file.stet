@@ -45,6 +45,9 @@ data WrittenPoint { point: Point, duty: WrittenDuty, duty_text: Str }
 // A sensor's line or the minimum's. All of a line's duties have the same form as its highest.
 data DutyLine { line_number: Int, highest: WrittenDuty }
 
+// What the lines so far have given.
+data Draft { curves: List<Curve> = [], minimum: u8? = none }
+
 pub data Mistake { line_number: Int, problem: Problem }
 
 pub type Problem =
@@ -117,52 +120,74 @@ pub fn parse(text: Str) -> CurveFile fails Mistake {
     }
   }
 
-  var curves = List<Curve>(), minimum: u8? = none, duty_lines = List<DutyLine>()
+  var draft = Draft {}, duty_lines = List<DutyLine>()
   lines = text.lines()
   for index, line in lines {
-    invariant lines_spell_curves(lines[..index], curves)
-    invariant (minimum is none) == (for_minimum(lines[..index]).size == 0)
-    invariant lines_spell_minimum(lines[..index], minimum else 0)
-    invariant every whole: List<Curve> {
-      if lines_spell_curves(lines, whole) {
-        curves.size <= whole.size and curves == whole[..curves.size]
-      }
-    }
+    invariant has_read(lines[..index], draft)
+    invariant is_start_of(draft, lines)
 
+    proof line_comes_next(lines, index)
     line_number = index + 1
-    (content, comment) = line.trim_prefix(byte_order_mark).cut('#')
-
-    // What follows a false end may be a sensor's line, which the comment would swallow.
-    if comment is some(remark) and false_end_in(remark) is some(end) {
-      fail Mistake { line_number, problem: :runs_past(end) }
-    }
-
-    prove content == content_of(line)
-    prove for_minimum(lines[..index + 1])
-      == for_minimum(lines[..index]) + if is_for_minimum(content) { [line] } else { [] }
-    if content.cut('=') is (label, some(number)) and label.trim() == "minimum" {
-      proof next_minimum_line(lines, index)
-      if minimum is not none { fail Mistake { line_number, problem: :repeated_minimum } }
-      duty = parse_duty(number.trim())
-        else fail Mistake { line_number, problem: :bad_minimum(number.trim()) }
-      minimum = duty.as_minimum()
-      duty_lines.push(DutyLine { line_number, highest: duty })
-      continue
-    }
-
-    if content.is_blank() { continue }
-    proof next_sensor_line(lines, index)
-    (curve, highest) = parse_curve(content) catch problem { fail Mistake { line_number, problem } }
-    if curves.any(earlier => earlier.name == curve.name) {
-      fail Mistake { line_number, problem: :repeated_name(curve.name) }
-    }
-
-    if curves.size == max_sensors { fail Mistake { line_number, problem: :too_many_sensors } }
-    duty_lines.push(DutyLine { line_number, highest })
-    curves.push(curve)
+    highest = draft.add_line(line) catch problem { fail Mistake { line_number, problem } }
+    if highest is some(duty) { duty_lines.push(DutyLine { line_number, highest: duty }) }
   }
 
-  CurveFile { curves, minimum: minimum else 0, suspect_lines: may_lack_percent(duty_lines) }
+  CurveFile {
+    curves: draft.curves,
+    minimum: draft.minimum else 0,
+    suspect_lines: may_lack_percent(duty_lines),
+  }
+}
+
+// Returns the line's highest duty, or none if it has only blanks and a comment.
+// This and `without_comment` are inline because a file may have millions of such lines.
+inline fn Draft.add_line(edit self, line: Str) -> WrittenDuty? fails Problem {
+  content = without_comment(line)
+  if content.cut('=') is (label, some(number)) and label.trim() == "minimum" {
+    @set_minimum(number.trim())
+  } else if content.is_blank() {
+    none
+  } else {
+    @add_curve(content)
+  }
+}
+
+fn Draft.set_minimum(edit self, number: Str) -> WrittenDuty fails Problem {
+  claim @curves == old @curves
+  claim if succeeds { @minimum is not none }
+  claim every minimum: u8 {
+    (succeeds and @minimum == minimum) == (old @minimum is none and rounds_up_to(number, minimum))
+  }
+
+  if @minimum is not none { fail Problem.repeated_minimum }
+  duty = parse_duty(number) else fail Problem.bad_minimum(number)
+  @minimum = duty.as_minimum()
+  duty
+}
+
+fn Draft.add_curve(edit self, content: Str) -> WrittenDuty fails Problem {
+  (curve, highest) = parse_curve(content)
+  if @curves.any(earlier => earlier.name == curve.name) { fail Problem.repeated_name(curve.name) }
+  if @curves.size == max_sensors { fail Problem.too_many_sensors }
+  @curves.push(curve)
+  highest
+}
+
+inline fn without_comment(line: Str) -> Str fails Problem {
+  claim if hides_a_line(line) { fails } else { succeeds and result == content_of(line) }
+
+  (content, comment) = line.trim_prefix(byte_order_mark).cut('#')
+
+  // What follows a false end may be a sensor's line, which the comment would swallow.
+  if comment is some(remark) and false_end_in(remark) is some(end) { fail Problem.runs_past(end) }
+  content
+}
+
+// One that has only blanks after it hides nothing.
+fn false_end_in(comment: Str) -> FalseEnd? {
+  FalseEnd.all.first_where(
+    end => comment.cut_text(end.mark).1 is some(rest) and not rest.is_blank()
+  )
 }
 
 // The lines in steps that could have meant percent, if any other line does. 0 is the same in both.
@@ -176,13 +201,6 @@ fn may_lack_percent(lines: [DutyLine]) -> List<SuspectLine> {
       none
     }
   })
-}
-
-// One that has only blanks after it hides nothing.
-fn false_end_in(comment: Str) -> FalseEnd? {
-  FalseEnd.all.first_where(
-    end => comment.cut_text(end.mark).1 is some(rest) and not rest.is_blank()
-  )
 }
 
 // Returns the line's highest duty too.
@@ -368,23 +386,52 @@ spec fn spells_duty(duty: [u8], twentieths: Twentieths) -> Bool {
   }
 }
 
-// A sensor's line comes right after the earlier ones, so it's the next sensor's.
-proof fn next_sensor_line(lines: [Str], index: Size) {
-  require index < lines.size, is_for_sensor(lines[index])
+// The rest of this file is the proof of `parse`.
 
-  spec sensor = for_sensors(lines[..index]).size
-  claim sensor < for_sensors(lines).size and for_sensors(lines)[sensor] == lines[index]
-
-  prove for_sensors(lines)
-    == for_sensors(lines[..index]) + [lines[index]] + for_sensors(lines[index + 1..])
+// Whether the draft is just what these lines spell.
+spec fn has_read(lines: [Str], draft: Draft) -> Bool {
+  lines_spell_curves(lines, draft.curves)
+    and (draft.minimum is none) == (for_minimum(lines).size == 0)
+    and lines_spell_minimum(lines, draft.minimum else 0)
 }
 
-proof fn next_minimum_line(lines: [Str], index: Size) {
-  require index < lines.size, is_for_minimum(content_of(lines[index]))
+// Whether its curves are the first of those that the whole file spells, if it spells any.
+spec fn is_start_of(draft: Draft, lines: [Str]) -> Bool {
+  every whole: List<Curve> {
+    if lines_spell_curves(lines, whole) {
+      draft.curves.size <= whole.size and draft.curves == whole[..draft.curves.size]
+    }
+  }
+}
 
-  spec earlier = for_minimum(lines[..index]).size
-  claim earlier < for_minimum(lines).size and for_minimum(lines)[earlier] == lines[index]
+// A line comes right after the earlier ones of its kind, so it's the next sensor's or minimum's.
+proof fn line_comes_next(lines: [Str], index: Size) {
+  require index < lines.size
 
-  prove for_minimum(lines)
-    == for_minimum(lines[..index]) + [lines[index]] + for_minimum(lines[index + 1..])
+  spec line = lines[index]
+  spec sensors = for_sensors(lines[..index])
+  spec minimums = for_minimum(lines[..index])
+  claim if is_for_sensor(line) {
+    for_sensors(lines[..index + 1]) == sensors + [line]
+      and sensors.size < for_sensors(lines).size
+      and for_sensors(lines)[sensors.size] == line
+  } else {
+    for_sensors(lines[..index + 1]) == sensors
+  }
+
+  claim if is_for_minimum(content_of(line)) {
+    for_minimum(lines[..index + 1]) == minimums + [line]
+      and minimums.size < for_minimum(lines).size
+      and for_minimum(lines)[minimums.size] == line
+  } else {
+    for_minimum(lines[..index + 1]) == minimums
+  }
+
+  if is_for_sensor(line) {
+    prove for_sensors(lines) == sensors + [line] + for_sensors(lines[index + 1..])
+  }
+
+  if is_for_minimum(content_of(line)) {
+    prove for_minimum(lines) == minimums + [line] + for_minimum(lines[index + 1..])
+  }
 }
