@@ -1,4 +1,9 @@
-// Turns a curve into the segments that the controller can follow.
+// Turns a curve into the segments that the controller can follow, in three steps:
+//
+// 1. Level segments cover the temperatures up to the end of the held ones, or up to the first point
+//    if none is held.
+// 2. Each point from there on starts a segment that aims at the next.
+// 3. A segment that would pass the next one's base is leveled off.
 part compiler_proof
 
 import ./controller { Segment, Table, covers_every_temperature }
@@ -11,106 +16,52 @@ import ./guarantees { is_accurate, is_at_least, is_sound, is_stalling }
 pub fn compile(curve: Curve, minimum: u8) -> Table {
   claim never panics
   claim terminates
-  claim is_sound(result, curve, minimum) by {
-    prove every temperature: u8 { is_sound_at(result, curve, minimum, temperature) } by {
-      compiled_table_is_sound_at(result, curve, minimum, temperature)
-    }
+  claim is_sound(result, curve, minimum)
 
-    sound_everywhere(result, curve, minimum)
-  }
-
-  match curve.held_span(minimum) {
-    some(held) => {
-      // A curve is level up to its first point, so it can't stop being held before that.
-      prove held.last >= curve.points[0].temperature by {
-        prove is_held(curve.duty_at(held.last), minimum)
-      }
-
-      prove if held.last < 255 { is_at_least(curve.duty_at(held.last + 1), minimum) } by {
-        prove is_held(curve.duty_at(held.last), minimum)
-        prove not is_held(curve.duty_at(held.last + 1), minimum)
-        curve_never_falls(curve, held.last, minimum)
-      }
-
-      compile_held(curve, minimum, held)
-    }
-    none => compile_as_written(curve)
-  }
+  held = curve.held_span(minimum)
+  proof held_span_ends_on_the_rise(curve, minimum)
+  aimed = aimed_segments(curve, minimum, held)
+  table = Table { name: curve.name, segments: leveled_off(aimed) }
+  proof compiled_table_is_sound(table, curve, minimum)
+  table
 }
 
-fn compile_as_written(curve: Curve) -> Table {
-  claim result.name == curve.name
-  claim every temperature: u8 { is_followed_at(result, curve, temperature) }
+fn aimed_segments(curve: Curve, minimum: u8, held: Span?) -> List<Segment> {
+  proved require if held is some(span) { span.last >= curve.points[0].temperature }
 
-  points = curve.points
-  proof nearest_at_point(curve, 0, points[0].duty().nearest_step())
-  prove is_rest_of(points, curve)
-  var segments = segments_from(points)
-  if points[0].temperature > 0 {
-    segments.insert(0, level(0, points[0].duty().nearest_step()))
-  }
+  claim covers_every_temperature(result)
+
+  points = points_after(curve, held)
 
   // There are at most 256 segments, since each starts at a different temperature.
-  proof temperatures_spread_out(points, points.size - 1)
-  table = Table { name: curve.name, segments: leveled_off(segments) }
-  prove every temperature: u8 { is_followed_at(table, curve, temperature) } by {
-    if temperature >= points[0].temperature {
-      rest_is_followed_at(segments, table, curve, points, temperature)
-    } else {
-      leveled_at(segments, table, 0, temperature)
-    }
+  prove if points.size > 0 { points[0].temperature + points.size <= 256 } by {
+    temperatures_spread_out(points, points.size - 1)
   }
 
-  table
+  level_start(curve, minimum, held) + segments_from(points)
 }
 
-fn compile_held(curve: Curve, minimum: u8, held: Span) -> Table {
-  proved require held.last >= curve.points[0].temperature
-  proved require if held.last < 255 { is_at_least(curve.duty_at(held.last + 1), minimum) }
-
-  claim result.name == curve.name
-  claim every temperature: u8 {
-    if temperature <= held.last {
-      result.duty_at(temperature) == if temperature < held.first { 0 } else { minimum }
-    }
+fn level_start(curve: Curve, minimum: u8, held: Span?) -> List<Segment> {
+  first = curve.points[0]
+  match held {
+    some(span) if span.first > 0 => [level(0, 0), level(span.first, minimum)]
+    some(_) => [level(0, minimum)]
+    none if first.temperature > 0 => [level(0, first.duty().nearest_step())]
+    none => []
   }
-
-  claim every temperature: u8 {
-    if temperature > held.last { is_followed_at(result, curve, temperature) }
-  }
-
-  var segments = List<Segment>()
-  if held.first > 0 { segments.push(level(0, 0)) }
-  segments.push(level(held.first, minimum))
-  if held.last < 255 {
-    points = points_from(curve, held.last + 1)
-    proof temperatures_spread_out(points, points.size - 1)
-
-    // The rest starts no lower than the minimum, so leveling off leaves the held segment alone.
-    prove points[0].duty().nearest_step() >= minimum
-    prove segments_from(points)[0].base >= minimum
-    segments.append(segments_from(points))
-  }
-
-  table = Table { name: curve.name, segments: leveled_off(segments) }
-  prove every temperature: u8 {
-    if temperature <= held.last {
-      table.duty_at(temperature) == if temperature < held.first { 0 } else { minimum }
-    }
-  } by {
-    leveled_at(segments, table, if 0 < held.first <= temperature { 1 } else { 0 }, temperature)
-  }
-
-  prove every temperature: u8 {
-    if temperature > held.last { is_followed_at(table, curve, temperature) }
-  } by {
-    rest_is_followed_at(segments, table, curve, points_from(curve, held.last + 1), temperature)
-  }
-
-  table
 }
 
 fn level(start: u8, duty: u8) -> Segment { Segment { start, base: duty, slope: 0 } }
+
+fn points_after(curve: Curve, held: Span?) -> List<Point> {
+  proved require if held is some(span) { span.last >= curve.points[0].temperature }
+
+  match held {
+    some(span) if span.last < 255 => points_from(curve, span.last + 1)
+    some(_) => []
+    none => curve.points
+  }
+}
 
 // The rest of a curve, as though it had a point at this temperature.
 fn points_from(curve: Curve, temperature: u8) -> List<Point> {

@@ -274,16 +274,98 @@ proof fn nearest_at_point(curve: Curve, index: Size, duty: Int) {
   claim is_nearest(duty, curve.duty_at(point.temperature)) == is_nearest(duty, point.duty())
 }
 
+proof fn held_span_ends_on_the_rise(curve: Curve, minimum: u8) {
+  claim if curve.held_span(minimum) is some(held) {
+    held.last >= curve.points[0].temperature
+      and (held.last == 255 or is_at_least(curve.duty_at(held.last + 1), minimum))
+  }
+
+  if curve.held_span(minimum) is some(held) {
+    // A curve is level up to its first point, so it can't stop being held before that.
+    prove is_held(curve.duty_at(held.last), minimum)
+    if held.last < 255 {
+      prove not is_held(curve.duty_at(held.last + 1), minimum)
+      curve_never_falls(curve, held.last, minimum)
+    }
+  }
+}
+
+proof fn compiled_table_is_sound(table: Table, curve: Curve, minimum: u8) {
+  spec held = curve.held_span(minimum)
+
+  require if held is some(span) { span.last >= curve.points[0].temperature }
+  require table.name == curve.name
+  require are_leveled(aimed_segments(curve, minimum, held), table.segments, 256)
+
+  claim is_sound(table, curve, minimum)
+
+  held_span_ends_on_the_rise(curve, minimum)
+  prove every temperature: u8 { is_as_planned_at(table, curve, minimum, held, temperature) } by {
+    compiled_table_is_as_planned_at(table, curve, minimum, held, temperature)
+  }
+
+  prove every temperature: u8 { is_sound_at(table, curve, minimum, temperature) } by {
+    compiled_table_is_sound_at(table, curve, minimum, temperature)
+  }
+
+  sound_everywhere(table, curve, minimum)
+}
+
+spec fn is_as_planned_at(
+  table: Table,
+  curve: Curve,
+  minimum: u8,
+  held: Span?,
+  temperature: u8,
+) -> Bool {
+  if held is some(span) and temperature <= span.last {
+    table.duty_at(temperature) == if temperature < span.first { 0 } else { minimum }
+  } else {
+    is_followed_at(table, curve, temperature)
+  }
+}
+
+proof fn compiled_table_is_as_planned_at(
+  table: Table,
+  curve: Curve,
+  minimum: u8,
+  held: Span?,
+  temperature: u8,
+) {
+  require if held is some(span) {
+    span.last >= curve.points[0].temperature
+      and (span.last == 255 or is_at_least(curve.duty_at(span.last + 1), minimum))
+  }
+
+  spec aimed = aimed_segments(curve, minimum, held)
+
+  require are_leveled(aimed, table.segments, 256)
+
+  claim is_as_planned_at(table, curve, minimum, held, temperature)
+
+  spec points = points_after(curve, held)
+  nearest_at_point(curve, 0, curve.points[0].duty().nearest_step())
+  if points.size > 0 and points[0].temperature <= temperature {
+    prove is_rest_of(points, curve)
+    prove ends_with_points(aimed, points)
+    rest_is_followed_at(aimed, table, curve, points, temperature)
+  } else if held is some(span) {
+    // The rest starts no lower than the minimum, so leveling off leaves the held segment alone.
+    if points.size > 0 {
+      prove points[0].duty().nearest_step() >= minimum
+      prove segments_from(points)[0].base >= minimum
+    }
+
+    leveled_at(aimed, table, if 0 < span.first <= temperature { 1 } else { 0 }, temperature)
+  } else {
+    leveled_at(aimed, table, 0, temperature)
+  }
+}
+
 proof fn compiled_table_is_sound_at(table: Table, curve: Curve, minimum: u8, temperature: u8) {
   spec span = curve.held_span(minimum)
 
-  require every other: u8 {
-    if span is some(held) and other <= held.last {
-      table.duty_at(other) == if other < held.first { 0 } else { minimum }
-    } else {
-      is_followed_at(table, curve, other)
-    }
-  }
+  require every other: u8 { is_as_planned_at(table, curve, minimum, span, other) }
 
   claim is_sound_at(table, curve, minimum, temperature)
 
