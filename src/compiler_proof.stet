@@ -3,8 +3,8 @@
 // The guarantees are about all temperatures. The proof takes one at a time, in these terms, each of
 // which is built on the one before:
 // - `is_close`: a duty is less than one step from the curve. That's stricter than the guarantees'
-//   `is_within_one_step`, and so also gives 0 where the curve is 0, and at least the minimum where
-//   the curve is.
+//   `is_within_one_step`, so the duty is also 0 where the curve is 0, and at least the minimum
+//   wherever the curve has reached that.
 // - `is_followed_at`: the duty is close, is the nearest step if there's a point here, and doesn't
 //   fall at the next degree. That's `follows`, `meets_points` and `never_falls`, with no minimum.
 // - `is_as_planned_at`: the table is level up to the end of the held span, and followed after that.
@@ -166,10 +166,7 @@ proof fn held_span_ends_on_the_rise(curve: Curve, minimum: u8) {
   if curve.held_span(minimum) is some(held) {
     // A curve is level up to its first point, so it can't stop being held before that.
     prove is_held(curve.duty_at(held.last), minimum)
-    if held.last < 255 {
-      prove not is_held(curve.duty_at(held.last + 1), minimum)
-      curve_never_falls(curve, held.last, minimum)
-    }
+    if held.last < 255 { curve_never_falls(curve, held.last, minimum) }
   }
 }
 
