@@ -1,6 +1,4 @@
-import ./helpers {
-  curve_from_any, curve_of, model_duty, percent_curve_from_any, percent_curve_of, table_of,
-}
+import ./helpers { curve_from_any, curve_of, percent_curve_from_any, percent_curve_of, table_of }
 
 test "a curve's segments, worked by hand" {
   // 50 steps in 20 degrees is 2.5, and 165 in 30 is 5.5.
@@ -21,14 +19,6 @@ test "the steepest and the gentlest slopes fit" {
   expect compile(curve_of([(254, 0), (255, 255)]), 0)
     == table_of([(0, 0, 0), (254, 0, 0xff00), (255, 255, 0)])
   expect compile(curve_of([(0, 0), (255, 1)]), 0) == table_of([(0, 0, 1), (255, 1, 0)])
-}
-
-test "a compiled table stays close to a plain model" (first: (u8, u8), more: List<(u8, u8)>) {
-  curve = curve_from_any(first, more)
-  table = compile(curve, 0)
-  for temperature in 0..=255 {
-    expect (F64(table.duty_at(u8(temperature))) - model_duty(curve, u8(temperature))).abs() < 1.0
-  }
 }
 
 test "the held temperatures make one level segment, whatever points lie among or below them" {
@@ -59,27 +49,6 @@ test "a curve that's never held gives the table that it would with no minimum" {
     == table_of([(0, 0, 0), (20, 0, 0), (35, 0, 0x3c00), (37, 120, 0)])
 }
 
-test "a held table stays close to a plain model" (
-  first: (u8, u8),
-  more: List<(u8, u8)>,
-  minimum: u8,
-) {
-  curve = curve_from_any(first, more)
-  table = compile(curve, minimum)
-  for temperature in 0..=255 {
-    duty = table.duty_at(u8(temperature))
-    written = model_duty(curve, u8(temperature))
-    if written == 0.0 {
-      expect duty == 0
-    } else if written < F64(minimum) - 0.001 {
-      // Floats are inexact, but a curve that's below a step is so by 1/255 or more.
-      expect duty == minimum
-    } else {
-      expect duty >= minimum and (F64(duty) - written).abs() < 1.0
-    }
-  }
-}
-
 test "a segment starts at its point's nearest step, and aims at the next point's exact duty" {
   // From 38 to 127.5 in 10 degrees is 8.95, and from 128 to 255 is 12.7.
   expect compile(percent_curve_of([(30, 15), (40, 50), (50, 100)]), 0)
@@ -101,18 +70,24 @@ test "a segment levels off where it would pass the next point's step" {
     == table_of([(0, 0, 12), (224, 10, 0), (225, 10, 0)])
 }
 
-test "a table for percentages stays close to a plain model, and never falls" (
-  first: (u8, u8),
-  more: List<(u8, u8)>,
-  drawn_minimum: u8,
-) {
-  curve = percent_curve_from_any(first, more)
-  minimum = each(0, drawn_minimum)
+// A curve's value in floating point, worked out with none of the program's code.
+fn model_curve_value(curve: Curve, temperature: u8) -> F64 {
+  var twentieths = F64(curve.points[0].twentieths)
+  for index in 1..curve.points.size {
+    (from, to) = (curve.points[index - 1], curve.points[index])
+    progress = (F64(temperature) - F64(from.temperature)) / F64(to.temperature - from.temperature)
+    twentieths += F64(to.twentieths - from.twentieths) * progress.clamp(0.0, 1.0)
+  }
+
+  twentieths / 20.0
+}
+
+fn expect_table_to_follow_model(curve: Curve, minimum: u8) {
   table = compile(curve, minimum)
   var previous = 0
   for temperature in 0..=255 {
     duty = table.duty_at(u8(temperature))
-    written = model_duty(curve, u8(temperature))
+    written = model_curve_value(curve, u8(temperature))
     expect previous <= duty <= 255
     previous = duty
     if written == 0.0 {
@@ -127,4 +102,24 @@ test "a table for percentages stays close to a plain model, and never falls" (
       }
     }
   }
+}
+
+test "a compiled table stays close to a plain model" (first: (u8, u8), more: List<(u8, u8)>) {
+  expect_table_to_follow_model(curve_from_any(first, more), 0)
+}
+
+test "a held table stays close to a plain model" (
+  first: (u8, u8),
+  more: List<(u8, u8)>,
+  minimum: u8,
+) {
+  expect_table_to_follow_model(curve_from_any(first, more), minimum)
+}
+
+test "a table for percentages stays close to a plain model, and never falls" (
+  first: (u8, u8),
+  more: List<(u8, u8)>,
+  drawn_minimum: u8,
+) {
+  expect_table_to_follow_model(percent_curve_from_any(first, more), each(0, drawn_minimum))
 }

@@ -51,15 +51,3 @@ pub fn table_from_any(name: Name, drawn: [Segment]) -> Table {
   segments.dedup_by(each => each.start)
   Table { name, segments }
 }
-
-// A curve's value in floating point, worked out with none of the program's code.
-pub fn model_duty(curve: Curve, temperature: u8) -> F64 {
-  var twentieths = F64(curve.points[0].twentieths)
-  for index in 1..curve.points.size {
-    (from, to) = (curve.points[index - 1], curve.points[index])
-    progress = (F64(temperature) - F64(from.temperature)) / F64(to.temperature - from.temperature)
-    twentieths += F64(to.twentieths - from.twentieths) * progress.clamp(0.0, 1.0)
-  }
-
-  twentieths / 20.0
-}

@@ -1,8 +1,8 @@
 import ./controller { Name, Segment }
-import ./helpers { table_from_any, table_of }
+import ./helpers { level_table, table_from_any, table_of }
 
 // README.md's formula, with none of the program's code.
-fn model_duty(table: Table, temperature: Int) -> Int {
+fn model_table_duty(table: Table, temperature: Int) -> Int {
   segment = table.segments.last_where(each => each.start <= temperature) else panic("one is at 0")
   segment.base + ((segment.slope * (temperature - segment.start) + 128) >> 8)
 }
@@ -26,7 +26,7 @@ test "every segment is listed as it is, even if it's unsafe" (drawn: List<List<S
       slope = (F64(segment.slope) * 0.00390625).to_fixed(3)
       expected.push(
         "{table.name} {segment.start} {to} {segment.base} 0x{segment.slope.hex(4)} {slope} "
-          + "{model_duty(table, to)}"
+          + "{model_table_duty(table, to)}"
       )
     }
   }
@@ -37,7 +37,7 @@ test "every segment is listed as it is, even if it's unsafe" (drawn: List<List<S
 test "every duty is listed as it is, even if it's unsafe" (drawn: [List<Segment>; 3]) {
   tables = numbered_tables(drawn[..each(1..=3)])
   expected = List.filled_by(256, temperature => {
-    duties = tables.map(table => model_duty(table, temperature))
+    duties = tables.map(table => model_table_duty(table, temperature))
     fan = duties.max() else panic("there's a sensor")
     "{temperature} {duties.map(duty => "{duty}").join(" ")} {fan}"
   })
@@ -55,7 +55,7 @@ test "the fan's column follows whichever sensor is higher" {
 }
 
 test "a name from someone else's image can't add rows or control the terminal" {
-  tables = [Table { ..table_of([(0, 0, 0)]), name: "a\n\u{1b}[2J" }]
+  tables = [level_table("a\n\u{1b}[2J", 0)]
   expect list_segments(tables).lines().size == 2 and list_duties(tables).lines().size == 257
   expect not (list_segments(tables) + list_duties(tables)).contains("\u{1b}")
 }
@@ -79,7 +79,7 @@ test "a name that would pass for another is quoted, with what's hidden spelled o
     ("ЦП (rear) °C", "ЦП (rear) °C"),
     (`3.5" entrée\1`, `3.5" entrée\1`),
   )
-  tables = [Table { ..table_of([(0, 0, 0)]), name }]
+  tables = [level_table(name, 0)]
   expect list_segments(tables).lines()[1].starts_with("{shown}  ")
   expect list_duties(tables).lines()[0] == "temperature  {shown}  fan"
 }
@@ -111,14 +111,14 @@ test "any name can be read back from either listing" (drawn: Name) {
   edge = each("", " ", "\"", `\u{61}`, "\t", "\u{a0}", "\u{200e}", "\u{e0001}")
   middle = drawn.first_bytes(200)
   name = each("{edge}{middle}", "{middle}{edge}", "{middle}{edge}{edge}z")
-  tables = [Table { ..table_of([(0, 0, 0)]), name }]
+  tables = [level_table(name, 0)]
   row = list_segments(tables).lines()[1].trim_suffix("0  255     0  0x0000  0.000        0")
   heading = list_duties(tables).lines()[0].trim_prefix("temperature").trim_suffix("fan")
   expect read_back(row) == name and read_back(heading) == name
 }
 
 fn headings_for(names: [Name]) -> List<Text> {
-  listing = list_duties(names.map(name => Table { ..table_of([(0, 0, 0)]), name }))
+  listing = list_duties(names.map(name => level_table(name, 0)))
   cells = listing.lines()[0].split_text("  ").list()
   cells.filter(cell => not cell.is_blank()).map(cell => "{cell.trim()}")
 }
