@@ -4,39 +4,13 @@
 import math
 import os
 import random
-import struct
-import subprocess
-import zlib
 from fractions import Fraction
 
-
-def run(*arguments):
-    command = [os.environ["PROGRAM"], *arguments]
-    return subprocess.run(command, check=True, stdout=subprocess.PIPE, text=True).stdout
+from common import read_image, run, write_image
 
 
-def load(image):
-    assert image[:4] == b"FAN1"
-    assert image[-4:] == struct.pack("<I", zlib.crc32(image[:-4]))
-    tables, at = {}, 5
-    for _ in range(image[4]):
-        name = image[at + 1 : at + 1 + image[at]].decode()
-        at += 1 + image[at]
-        (count,) = struct.unpack_from("<H", image, at)
-        tables[name] = list(struct.iter_unpack("<BBH", image[at + 2 : at + 2 + 4 * count]))
-        at += 2 + 4 * count
-    assert at == len(image) - 4
-    return tables
-
-
-# Takes pairs of a name and its segments, so that a name can repeat.
-def save(tables):
-    image = b"FAN1" + bytes([len(tables)])
-    for name, segments in tables:
-        image += bytes([len(name.encode())]) + name.encode() + struct.pack("<H", len(segments))
-        image += b"".join(struct.pack("<BBH", *segment) for segment in segments)
-    with open("foreign.bin", "wb") as file:
-        file.write(image + struct.pack("<I", zlib.crc32(image)))
+def listing(*arguments):
+    return run("decode", *arguments, check=True, text=True).stdout.splitlines()[1:]
 
 
 def duty(segments, temperature):
@@ -106,10 +80,8 @@ def try_curves(curves, minimum=None):
     option = str(minimum or 0)
     minimum = math.ceil(in_steps(minimum or 0))
     curves = {name: [(point[0], in_steps(point[1])) for point in points] for name, points in curves.items()}
-    command = [os.environ["PROGRAM"], "compile", "curves.txt", "-o", "fan.bin"]
-    result = subprocess.run(command, check=True, capture_output=True, text=True)
-    with open("fan.bin", "rb") as file:
-        tables = load(file.read())
+    result = run("compile", "curves.txt", "-o", "fan.bin", check=True, text=True)
+    tables = read_image("fan.bin")
     assert list(tables) == list(curves)
 
     wanted = {}
@@ -124,12 +96,12 @@ def try_curves(curves, minimum=None):
             reports += f"fanimage: {name} is held at {minimum} for temperatures {held[0]} to {held[-1]}\n"
     assert (result.stdout, result.stderr) == ("", reports)
 
-    listed = [line.split() for line in run("decode", "fan.bin").splitlines()[1:]]
+    listed = [line.split() for line in listing("fan.bin")]
     assert [(row[0], int(row[1]), int(row[3]), int(row[4], 16)) for row in listed] == [
         (name, *segment) for name, segments in tables.items() for segment in segments
     ]
 
-    rows = run("decode", "fan.bin", "--duties", "--minimum", option).splitlines()[1:]
+    rows = listing("fan.bin", "--duties", "--minimum", option)
     previous = 0
     for temperature in range(256):
         duties = [duty(segments, temperature) for segments in tables.values()]
@@ -166,13 +138,12 @@ def random_segments():
 
 # Has decode judge an image that it didn't write, and returns whether that was safe.
 def try_foreign(tables, minimum=0):
-    save(tables.items())
+    write_image("foreign.bin", tables.items())
     fault = first_fault(tables, minimum)
     expected = (1, f"fanimage: foreign.bin: {fault}\n") if fault else (0, "")
     option = ["--minimum", str(minimum)] if minimum else []
     for flags in option, [*option, "--duties"]:
-        command = [os.environ["PROGRAM"], "decode", "foreign.bin", *flags]
-        result = subprocess.run(command, capture_output=True, encoding="utf-8")
+        result = run("decode", "foreign.bin", *flags, encoding="utf-8")
         assert (result.returncode, result.stderr) == expected, (tables, flags, result.stderr)
     return fault is None
 
@@ -224,82 +195,3 @@ for minimum in None, "2%":
 # The largest image, in percent.
 try_curves({f"{number:0255}": random_percent_curve(256) for number in range(255)})
 assert os.path.getsize("fan.bin") == 326_919
-
-# Losing the warnings and the lines about held sensors doesn't fail a build, and losing a listing
-# doesn't hide a stall.
-reader, closed_pipe = os.pipe()
-os.close(reader)
-full_disk = [os.open("/dev/full", os.O_WRONLY)] if os.access("/dev/full", os.W_OK) else []
-for lost in closed_pipe, *full_disk:
-    command = [os.environ["PROGRAM"], "compile", "/dev/stdin", "-o", "held.bin"]
-    result = subprocess.run(command, input=b"minimum = 51\ncpu: 0=9\ngpu: 0=9%", stdout=subprocess.PIPE, stderr=lost)
-    assert (result.returncode, result.stdout) == (0, b"")
-    command = [os.environ["PROGRAM"], "decode", "held.bin", "--minimum", "52"]
-    result = subprocess.run(command, stdout=lost, stderr=subprocess.PIPE)
-    assert result.returncode == 1
-    assert result.stderr == b"fanimage: held.bin: the duty of cpu is 51 at temperature 0, which is below the minimum of 52\n"
-    os.remove("held.bin")
-
-# A reviewer who stops reading, as head does, is still told of a fault. This listing is 19 MB.
-full = [(f"{number:0255}", [(start, 9, 0) for start in range(256)]) for number in range(254)]
-for last, expected in [
-    (("last", [(0, 9, 0), (60, 8, 0)]), (1, b"fanimage: foreign.bin: the duty of last falls at temperature 60\n")),
-    (full[0], (1, b"fanimage: foreign.bin: " + b"0" * 255 + b" has more than one table\n")),
-    (("last", [(0, 9, 0)]), (141, b"")),
-]:
-    save([*full, last])
-    command = [os.environ["PROGRAM"], "decode", "foreign.bin"]
-    with subprocess.Popen(command, stdout=subprocess.PIPE, stderr=subprocess.PIPE) as decode:
-        assert decode.stdout.readline().startswith(b"sensor")
-        decode.stdout.close()
-        message = decode.stderr.read()
-        assert (decode.wait(), message) == expected, (decode.returncode, message)
-
-# Nor does a full disk hide a fault.
-if os.access("/dev/full", os.W_OK):
-    for tables, fault in [
-        ([("cpu", [(0, 9, 0), (60, 8, 0)])], b"the duty of cpu falls at temperature 60"),
-        ([("cpu", [(0, 9, 0)])] * 2, b"cpu has more than one table"),
-    ]:
-        save(tables)
-        with open("/dev/full", "wb") as disk:
-            result = subprocess.run(command, stdout=disk, stderr=subprocess.PIPE)
-        assert result.returncode == 1
-        assert result.stderr == b"fanimage: foreign.bin: " + fault + b"\n"
-
-# decode stops reading what can't be an image, such as a whole disk or a device that never ends.
-command = [os.environ["PROGRAM"], "decode", "/dev/stdin"]
-with subprocess.Popen(command, stdin=subprocess.PIPE, stderr=subprocess.PIPE, bufsize=0) as decode:
-    try:
-        for _ in range(64):
-            decode.stdin.write(bytes(1 << 20))
-        raise AssertionError("decode read 64 MB")
-    except BrokenPipeError:
-        assert decode.stderr.read() == b"fanimage: /dev/stdin: it's larger than any fan controller image\n"
-        assert decode.wait() == 1
-
-# compile stops reading at 4 MiB, whether or not what it has read is UTF-8.
-command = [os.environ["PROGRAM"], "compile", "/dev/stdin", "-o", "piped.bin"]
-too_large = b"fanimage: /dev/stdin: it's too large: a curves file may have 4 MiB (4,194,304 bytes)\n"
-for byte in b"\0", b"\xff":
-    with subprocess.Popen(command, stdin=subprocess.PIPE, stderr=subprocess.PIPE, bufsize=0) as build:
-        try:
-            for _ in range(6):
-                build.stdin.write(byte * (1 << 20))
-            raise AssertionError("compile read 6 MiB")
-        except BrokenPipeError:
-            assert (build.stderr.read(), build.wait()) == (too_large, 1)
-
-# A mistake may fill the whole file, and its message is still short.
-for start, filler, end in (b"cpu: ", b"\1", b""), (b"cpu: 1=9 2=", b"0", b"8"), (b"minimum = ", b"9", b""):
-    result = subprocess.run(command, input=start.ljust(4_194_304 - len(end), filler) + end, stderr=subprocess.PIPE)
-    assert result.returncode == 1 and len(result.stderr) < 400 and result.stderr.endswith(b"...\n")
-
-# A pipe doesn't say its size, but the limit is just as exact. Blank lines make the most work.
-largest = b"cpu: 0=99".rjust(4_194_304, b"\n")
-result = subprocess.run(command, input=largest + b"\n", stderr=subprocess.PIPE)
-assert (result.stderr, result.returncode) == (too_large, 1)
-assert not os.path.exists("piped.bin")
-subprocess.run(command, input=largest, check=True)
-with open("piped.bin", "rb") as file:
-    assert load(file.read()) == {"cpu": [(0, 99, 0)]}

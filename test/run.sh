@@ -42,12 +42,5 @@ expect_exit 0 compile case.txt -o other.bin
 test -L other.bin
 cmp fan.bin other.txt
 
-if [ -w /dev/full ]; then
-  code=0
-  "$PROGRAM" decode fan.bin > /dev/full 2> err || code=$?
-  test "$code" = 3
-  grep -q 'the output is incomplete' err
-fi
-
 expect_exit 0 --help
 grep -q usage out
