@@ -9,10 +9,6 @@ from fractions import Fraction
 from common import read_image, run, write_image
 
 
-def listing(*arguments):
-    return run("decode", *arguments, check=True, text=True).stdout.splitlines()[1:]
-
-
 def duty(segments, temperature):
     start, base, slope = [segment for segment in segments if segment[0] <= temperature][-1]
     return base + ((slope * (temperature - start) + 128) >> 8)
@@ -65,54 +61,93 @@ def in_steps(written):
     return Fraction(255 * int(written[:-1]), 100) if isinstance(written, str) else written
 
 
-def try_curves(curves, minimum=None):
+def write_curves(curves, minimum):
     with open("curves.txt", "w") as file:
         for name, points in curves.items():
             print(f"{name}:", *(f"{point[0]}={point[1]}" for point in points), file=file)
         if minimum is not None:
             print(f"minimum = {minimum}", file=file)
+
+
+# The minimum's line is the file's last.
+def expected_warnings(curves, minimum):
     highest = [points[-1][1] for points in curves.values()] + [minimum or 0]
-    reports = ""
-    if any(isinstance(written, str) for written in highest):
-        for number, written in enumerate(highest, 1):
-            if written in range(1, 101):
-                reports += f"fanimage: curves.txt:{number}: this line has no %, so {written} means {written} of 255\n"
-    option = str(minimum or 0)
-    minimum = math.ceil(in_steps(minimum or 0))
-    curves = {name: [(point[0], in_steps(point[1])) for point in points] for name, points in curves.items()}
-    result = run("compile", "curves.txt", "-o", "fan.bin", check=True, text=True)
-    tables = read_image("fan.bin")
-    assert list(tables) == list(curves)
+    if not any(isinstance(written, str) for written in highest):
+        return ""
+    return "".join(
+        f"fanimage: curves.txt:{number}: this line has no %, so {written} means {written} of 255\n"
+        for number, written in enumerate(highest, 1)
+        if written in range(1, 101)
+    )
 
-    wanted = {}
-    for name, points in curves.items():
-        written = [exact(points, temperature) for temperature in range(256)]
-        held = [temperature for temperature in range(256) if 0 < written[temperature] < minimum]
-        wanted[name] = [minimum if 0 < value < minimum else value for value in written]
-        assert tables[name] == expected_segments(points, held, minimum), (points, minimum)
-        for temperature, value in points:
-            assert duty(tables[name], temperature) == (minimum if temperature in held else nearest(value))
-        if held:
-            reports += f"fanimage: {name} is held at {minimum} for temperatures {held[0]} to {held[-1]}\n"
-    assert (result.stdout, result.stderr) == ("", reports)
 
-    listed = [line.split() for line in listing("fan.bin")]
-    assert [(row[0], int(row[1]), int(row[3]), int(row[4], 16)) for row in listed] == [
+# What a sensor should do, for a curve as it's written and a minimum in steps.
+class Sensor:
+    def __init__(self, name, points, minimum):
+        self.name, self.minimum = name, minimum
+        self.points = [(temperature, in_steps(written)) for temperature, written in points]
+        values = [exact(self.points, temperature) for temperature in range(256)]
+        self.held = [temperature for temperature in range(256) if 0 < values[temperature] < minimum]
+        self.wanted = [minimum if 0 < value < minimum else value for value in values]
+
+    def held_line(self):
+        if not self.held:
+            return ""
+        return f"fanimage: {self.name} is held at {self.minimum} for temperatures {self.held[0]} to {self.held[-1]}\n"
+
+
+def check_segments(tables, sensors):
+    assert list(tables) == [sensor.name for sensor in sensors]
+    for segments, sensor in zip(tables.values(), sensors):
+        assert segments == expected_segments(sensor.points, sensor.held, sensor.minimum), (sensor.points, sensor.minimum)
+        for temperature, value in sensor.points:
+            assert duty(segments, temperature) == (sensor.minimum if temperature in sensor.held else nearest(value))
+
+
+# `duties` has a row for each temperature, with what each sensor asks for.
+def check_duties(duties, sensors):
+    previous = 0
+    for temperature, row in enumerate(duties):
+        fan = max(row)
+        assert previous <= fan <= 255
+        assert abs(fan - max(sensor.wanted[temperature] for sensor in sensors)) <= 1
+        for asked, sensor in zip(row, sensors):
+            assert abs(asked - sensor.wanted[temperature]) <= 1
+            assert not 0 < asked < sensor.minimum
+        previous = fan
+
+
+# The rows below the heading, as lists of cells.
+def listing(*options):
+    lines = run("decode", "fan.bin", *options, check=True, text=True).stdout.splitlines()
+    return [line.split() for line in lines[1:]]
+
+
+def check_segment_listing(tables):
+    assert [(row[0], int(row[1]), int(row[3]), int(row[4], 16)) for row in listing()] == [
         (name, *segment) for name, segments in tables.items() for segment in segments
     ]
 
-    rows = listing("fan.bin", "--duties", "--minimum", option)
-    previous = 0
-    for temperature in range(256):
-        duties = [duty(segments, temperature) for segments in tables.values()]
-        fan = max(duties)
-        assert previous <= fan <= 255
-        assert abs(fan - max(values[temperature] for values in wanted.values())) <= 1
-        for asked, values in zip(duties, wanted.values()):
-            assert abs(asked - values[temperature]) <= 1
-            assert not 0 < asked < minimum
-        assert list(map(int, rows[temperature].split())) == [temperature, *duties, fan]
-        previous = fan
+
+def check_duty_listing(duties, minimum):
+    assert [list(map(int, row)) for row in listing("--duties", "--minimum", str(minimum or 0))] == [
+        [temperature, *row, max(row)] for temperature, row in enumerate(duties)
+    ]
+
+
+def try_curves(curves, minimum=None):
+    sensors = [Sensor(name, points, math.ceil(in_steps(minimum or 0))) for name, points in curves.items()]
+    messages = expected_warnings(curves, minimum) + "".join(sensor.held_line() for sensor in sensors)
+    write_curves(curves, minimum)
+    result = run("compile", "curves.txt", "-o", "fan.bin", check=True, text=True)
+    assert (result.stdout, result.stderr) == ("", messages)
+
+    tables = read_image("fan.bin")
+    check_segments(tables, sensors)
+    duties = [[duty(segments, temperature) for segments in tables.values()] for temperature in range(256)]
+    check_duties(duties, sensors)
+    check_segment_listing(tables)
+    check_duty_listing(duties, minimum)
 
 
 def first_fault(tables, minimum):
