@@ -1,10 +1,12 @@
 #!/usr/bin/env python3
-# Points the built program's -o at real devices, pipes and links, which a simulated disk lacks.
+# Points the built program's -o at real files, links, devices and pipes.
 import os
 import resource
 import select
 import subprocess
 from pathlib import Path
+
+from common import run
 
 Path("held.txt").write_text("minimum = 51\ncpu: 10=40 80=255\n")
 points = " ".join(f"{degrees}={degrees}" for degrees in range(256))
@@ -12,9 +14,8 @@ Path("large.txt").write_text("".join(f"s{number}: {points}\n" for number in rang
 
 
 def build(out, curves="held.txt", **options):
-    command = [os.environ["PROGRAM"], "compile", curves, "-o", out]
     options = {"stdin": subprocess.DEVNULL, "stderr": subprocess.DEVNULL, **options}
-    return subprocess.run(command, timeout=30, **options).returncode
+    return run("compile", curves, "-o", out, timeout=30, **options).returncode
 
 
 # What has been written to a pipe or a terminal so far.
@@ -30,6 +31,35 @@ def received(reader, writer):
 def limit_file_size():
     resource.setrlimit(resource.RLIMIT_FSIZE, (8192, 8192))
 
+
+# The option has two names.
+assert build("short.bin") == 0 and run("compile", "held.txt", "--out", "long.bin").returncode == 0
+assert Path("short.bin").read_bytes() == Path("long.bin").read_bytes()
+
+# Curves that are refused leave no file.
+Path("falling.txt").write_text("cpu: 30=40 50=39\n")
+assert build("falling.bin", "falling.txt") == 1 and not os.path.lexists("falling.bin")
+
+# The curves file isn't replaced under another name.
+text = Path("held.txt").read_bytes()
+os.symlink("held.txt", "link.txt")
+os.link("held.txt", "hard.txt")
+for out in "link.txt", "hard.txt":
+    assert build(out) == 2, out
+    assert Path("held.txt").read_bytes() == Path(out).read_bytes() == text, out
+
+# A pipe hides where the curves came from, and a link counts as what it leads to.
+Path("other.txt").write_bytes(text)
+assert run("compile", "/dev/stdin", "-o", "other.txt", input=text).returncode == 2
+os.symlink("other.txt", "other.bin")
+result = run("compile", "held.txt", "-o", "other.bin")
+assert result.returncode == 2 and b"other.bin: it isn't a fan controller image" in result.stderr
+assert Path("other.txt").read_bytes() == text
+
+# A damaged image is rebuilt through a link, which stays one.
+Path("other.txt").write_bytes(b"FAN1 cut short")
+assert build("other.bin") == 0 and os.path.islink("other.bin")
+assert Path("other.txt").read_bytes() == Path("short.bin").read_bytes()
 
 # A terminal would turn each byte 10 into 13 and 10.
 screen, terminal = os.openpty()
